@@ -1,0 +1,18 @@
+// The patches in the pool, and what lives on each.
+import ./hex { Hex }
+import ./species { Species }
+
+pub type Ground = face | crevice | ridge
+
+// `siege` counts the tides in a row for which this crust has held out against its rival.
+pub data Patch { ground: Ground, crust: Species? = none, siege: Int = 0 }
+
+// A pool knows where its patches are, but not when they came.
+pub data Pool { patches: Map<Hex, Patch> = Map() }
+
+pub fn Pool.crust_at(self, place: Hex) -> Species? { (try @patches.get(place)).crust }
+
+// How many patches a species holds.
+pub fn Pool.cover(self, species: Species) -> Int {
+  @patches.count((_, patch) => patch.crust == species)
+}
