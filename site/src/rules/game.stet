@@ -1,0 +1,86 @@
+// A whole game: the hand, the moves, the score and the ending.
+import random
+import ./basin { is_open, with_stone }
+import ./hex { Hex }
+import ./pool { Pool }
+import ./shore { Shore }
+import ./shrimp { shrimp_in }
+import ./species { Species }
+import ./stone { Shape, Stone, Turns }
+import ./tide { after_tide, changes_fairly }
+
+pub const last_tide = 24
+pub const hand_size = 3
+
+pub type Slot = Int where 0 <= it < hand_size
+pub data Move { slot: Slot, turns: Turns, site: Hex }
+
+pub type Game {
+  pub readonly pool: Pool,
+  pub readonly hand: [Shape; hand_size],
+  pub readonly shrimp_by_tide: List<Int> = [],
+  bag: List<Shape>,
+}
+
+// The seed decides the order of the stones. Nothing else in the game is left to chance.
+pub fn Game.new(shore: Shore, seed: Int) -> Game {
+  shapes = shuffled_shapes(seed)
+  Game {
+    pool: shore.first_pool(),
+    hand: [shapes[0], shapes[1], shapes[2]],
+    bag: shapes[hand_size..],
+  }
+}
+
+// Each round has one of every shape, so nobody waits long for a crevice.
+fn shuffled_shapes(seed: Int) -> List<Shape> {
+  var rng = random.new(seed), shapes = List<Shape>()
+  while shapes.size < hand_size + last_tide { shapes += rng.sample(Shape.all, Shape.all.size) }
+  shapes
+}
+
+pub fn Game.tides(self) -> Int { @shrimp_by_tide.size }
+
+// Each shrimp is worth a point at every tide that it's there for.
+pub fn Game.score(self) -> Int { @shrimp_by_tide.sum() }
+
+pub fn Game.is_lost(self) -> Bool { Species.all.any(species => @pool.cover(species) == 0) }
+pub fn Game.is_over(self) -> Bool { @is_lost() or @tides() >= last_tide }
+
+pub fn Game.allows(self, site: Hex) -> Bool { not @is_over() and is_open(@pool, site) }
+
+// The pool once this move's stone is down, and before the tide comes.
+pub fn Game.pool_with(self, move: Move) -> Pool {
+  with_stone(@pool, move.site, Stone(@hand[move.slot].pattern, turns: move.turns))
+}
+
+// Lays a stone and brings one tide. Returns false if the move isn't allowed.
+pub fn Game.play(edit self, move: Move) -> Bool {
+  claim result == old @allows(move.site)
+  claim if not result { identical(self, old self) }
+  claim if result { @pool == after_tide(old @pool_with(move)) }
+  claim if result {
+    @shrimp_by_tide == old @shrimp_by_tide + [shrimp_in(@pool).size]
+  }
+
+  claim every place: Hex { changes_fairly(old @pool, @pool, place) }
+
+  if not @allows(move.site) { return false }
+  @pool = after_tide(@pool_with(move))
+  @hand[move.slot] = @bag[@tides()]
+  @shrimp_by_tide.push(shrimp_in(@pool).size)
+  true
+}
+
+// All that it takes to play a game over again.
+pub data Record { shore: Shore, seed: Int, moves: List<Move> = [] }
+
+// It stops at a move that isn't allowed, which only a damaged record has.
+pub fn Record.replay(self) -> Game {
+  var game = Game(@shore, @seed)
+  for move in @moves {
+    if not game.play(move) { break }
+  }
+
+  game
+}
