@@ -1,0 +1,22 @@
+// Every stone of a pool, with all that grows on it.
+import ../rules/basin { has_stone, sites }
+import ../rules/pool { Pool }
+import ../rules/species { Species }
+import ./crust { draw_crust, draw_survivor }
+import ./pen { Pen }
+import ./rock { draw_crevice, draw_ridge, draw_seam, draw_slab, draw_slab_side }
+
+pub fn draw_stones(pen: Pen, pool: Pool) {
+  laid = sites.filter(site => has_stone(pool, site))
+  for site in laid { draw_slab_side(pen, site) }
+  for site in laid { draw_slab(pen, site) }
+  for species in Species.all { draw_crust(pen, pool, species) }
+  for site in laid { draw_seam(pen, site) }
+  for place, patch in pool.patches {
+    if patch.ground == :ridge { draw_ridge(pen, place) }
+    if patch.ground == :crevice {
+      draw_crevice(pen, place)
+      if patch.crust is some(species) { draw_survivor(pen, place, species, patch.siege) }
+    }
+  }
+}
