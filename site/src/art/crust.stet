@@ -7,7 +7,7 @@ import ../rules/pool { Pool }
 import ../rules/species { Species }
 import ../rules/tide { crevice_tides }
 import ./layout { patch_middle, patch_outline }
-import ./pen {
+import ./shapes {
   Pen, add_circle, add_line, add_polygon, fill, fill_circle, fill_polygon, lump, stroke,
 }
 import ./point { Point }

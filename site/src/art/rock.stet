@@ -4,7 +4,7 @@ import math { tau }
 import ../rules/hex { Hex }
 import ../rules/stone { places_under }
 import ./layout { patch_middle, patch_outline, site_middle, site_outline }
-import ./pen { Pen, add_circle, add_polygon, fill, fill_polygon, stroke }
+import ./shapes { Pen, add_circle, add_polygon, fill, fill_polygon, stroke }
 import ./point { Point }
 
 const rounding = 0.1

@@ -3,7 +3,7 @@ import ../rules/basin { has_stone, sites }
 import ../rules/pool { Pool }
 import ../rules/species { Species }
 import ./crust { draw_crust, draw_survivor }
-import ./pen { Pen }
+import ./shapes { Pen }
 import ./rock { draw_crevice, draw_ridge, draw_seam, draw_slab, draw_slab_side }
 
 pub fn draw_stones(pen: Pen, pool: Pool) {

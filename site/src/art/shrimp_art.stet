@@ -1,0 +1,64 @@
+// A shrimp, curled round the corner where it has settled.
+import browser
+import math { tau }
+import ./shapes { Pen, add_line, fill_circle, fill_polygon, stroke }
+import ./point { Point }
+
+const shell = "#fffaf2"
+const band = "#ffd9c4"
+const ink = "#33202e"
+
+pub fn draw_shrimp(pen: Pen, corner: Point, size: F64, time: F64) {
+  phase = time * 2.0 + corner.noise(0) * tau
+  pen.save()
+  pen.translate(corner.x, corner.y)
+  pen.scale(if corner.noise(1) < 0.5 { size } else { -size }, size)
+  pen.rotate(corner.noise(2) - 0.5 + 0.12 * phase.sin())
+  fill_circle(pen, Point {}, 22.0, "rgb(12 28 48 / 0.62)")
+  draw_feelers(pen, phase)
+  draw_body(pen, 0.52 + 0.025 * (phase * 1.7).sin())
+  pen.restore()
+}
+
+fn draw_feelers(pen: Pen, phase: F64) {
+  pen.begin_path()
+  for leg in 0..4 {
+    hip = Point(6.0 - 3.5 * F64(leg), -6.0)
+    add_line(pen, hip, hip + Point.polar(1.2 + 0.25 * (phase * 3.0 + F64(leg)).sin(), 9.0))
+  }
+
+  for reach in [1.0, 0.75] {
+    pen.move_to(14, -9)
+    pen.quadratic_curve_to(
+      31.0 * reach,
+      -3,
+      17.0 * reach + 3.0 * (phase + reach * 9.0).sin(),
+      15.0 * reach,
+    )
+  }
+
+  stroke(pen, shell, 1.1)
+}
+
+// The segments run along an arc from the tail to the head, each `curl` radians from the last.
+fn draw_body(pen: Pen, curl: F64) {
+  tail_angle = -1.7 - 5.0 * curl
+  tail = Point.polar(tail_angle, 11.0)
+  fan = [
+    tail,
+    tail + Point.polar(tail_angle - 2.4, 12.0),
+    tail + Point.polar(tail_angle - 1.85, 8.0),
+    tail + Point.polar(tail_angle - 1.3, 12.0),
+  ]
+  fill_polygon(pen, fan, shell, rounding: 0.15)
+  for i in reverse 0..6 {
+    segment = Point.polar(-1.7 - F64(i) * curl, 9.5 + 0.3 * F64(i))
+    fill_circle(pen, segment, 6.4 - 0.62 * F64(i), if i % 2 == 0 { band } else { shell })
+  }
+
+  head = [
+    Point(-3.0, -17.0), Point(10.0, -15.5), Point(21.0, -9.0), Point(9.0, -2.5), Point(-3.0, -3.0),
+  ]
+  fill_polygon(pen, head, shell, rounding: 0.35)
+  fill_circle(pen, Point(9.5, -10.5), 1.8, ink)
+}
