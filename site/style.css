@@ -1,5 +1,36 @@
 @import "stet/look";
 
-@palette { color: #3aa6c2 }
+@palette { color: #1f8fb0; gray: cool }
 
-#pool { display: block; width: 100%; height: 100dvh }
+:root {
+  --font-heading: "Iowan Old Style", "Palatino Linotype", Palatino, Georgia, serif;
+  --night: #0d1822;
+  --inset: #142635;
+  --foam: #9fe4f2;
+}
+
+body { background: var(--night) }
+main { display: grid; grid-template: 100dvh / minmax(0, 1fr) 380px }
+h1 { margin: 0; font-size: 1.75rem; font-weight: 500 }
+h1 em { color: var(--foam) }
+
+.panel {
+  display: flex;
+  flex-direction: column;
+  gap: 16px;
+  padding: 18px 22px 12px;
+  overflow-y: auto;
+  border-left: 1px solid #ffffff14;
+}
+
+.panel > header { display: grid; gap: 10px }
+
+/* On a phone, the pool goes between the score and the rest of the panel. */
+@media (max-width: 800px) {
+  main { display: flex; flex-direction: column; gap: 10px; padding-block: 10px }
+  h1 { font-size: 1.3rem }
+  .stage { height: min(103vw, 90dvh) }
+  .panel { display: contents }
+  .panel > * { margin-inline: 14px }
+  .panel > header { order: -1; gap: 4px }
+}

@@ -1,5 +1,16 @@
+import ./hand { Hand }
+import ./scoreboard { Scoreboard }
 import ./stage { Stage }
 
 view Page() {
-  <main class="dark"><Stage/></main>
+  <main class="dark">
+    <Stage/>
+    <div class="panel">
+      <header>
+        <h1>"Three Rivals " <em>"Rock Pool"</em></h1>
+        <Scoreboard/>
+      </header>
+      <Hand/>
+    </div>
+  </main>
 }

@@ -1,8 +1,17 @@
 // The canvas that shows the pool.
 import browser
+import ./art/guides { Guides }
+import ./art/layout { point_under, site_at }
 import ./art/painter { Painter }
 import ./art/point { Point }
-import ./rules/game { Game }
+import ./rules/basin { open_sites }
+import ./rules/hex { Hex }
+import ./session
+
+live guides = Guides {
+  open_sites: if session.game.is_over() { [] } else { open_sites(session.game.pool) },
+  held: session.planned_move.map(move => (move.site, session.game.stone_for(move))),
+}
 
 fn size_in_pixels(canvas: HTMLCanvasElement) -> Point {
   // A denser canvas than this costs more than it shows.
@@ -12,14 +21,39 @@ fn size_in_pixels(canvas: HTMLCanvasElement) -> Point {
 
 fn animate(canvas: HTMLCanvasElement) {
   loop {
-    painter = Painter(canvas, size_in_pixels(canvas), Game(:cradle, 1).pool)
+    var painter = Painter(canvas, size_in_pixels(canvas), session.game.pool)
     while painter.size == size_in_pixels(canvas) {
       now = await Window.next_frame()
-      painter.paint(now / 1000.0)
+      painter.paint(session.game.pool, @guides, now / 1000.0)
     }
   }
 }
 
+fn site_under(event: PointerEvent) -> Hex? {
+  site_at(point_under(Point(event.x, event.y), event.width, event.height))
+}
+
+fn follow(event: PointerEvent) {
+  if not event.touch { session.hover(site_under(event)) }
+}
+
 pub view Stage() {
-  <canvas id="pool" role="img" aria-label="The pool" on.mount={await animate(element)}></canvas>
+  <div class="stage">
+    <canvas
+      id="pool"
+      class.aiming={session.planned_move is not none}
+      role="application"
+      tabindex="0"
+      aria-label="The pool"
+      on.mount={await animate(element)}
+      on.pointerdown={follow(event)}
+      on.pointermove={follow(event)}
+      on.pointerleave={session.hover(none)}
+      on.click={session.press(site_under(event))}
+      on.contextmenu.prevent={session.turn(1)}
+    ></canvas>
+    if session.can_confirm {
+      <button class="primary confirm" on.click={session.lay()}>"Lay stone"</button>
+    }
+  </div>
 }

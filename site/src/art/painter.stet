@@ -3,6 +3,7 @@
 import browser
 import ../rules/pool { Pool }
 import ../rules/shrimp { Corner, shrimp_in }
+import ./guides { Guides, draw_held_stone, draw_open_site }
 import ./layout { corner_point, scale_to_fit }
 import ./shapes { Pen, fresh_pen }
 import ./point { Point }
@@ -23,11 +24,17 @@ pub fn Painter.new(canvas: HTMLCanvasElement, size: Point, pool: Pool) -> Painte
   Painter { size, pen: pen_for(canvas, size), scenery, current: still_of(pool, new_layer(size)) }
 }
 
-pub fn Painter.paint(self, time: F64) {
+pub fn Painter.paint(edit self, pool: Pool, guides: Guides, time: F64) {
+  if pool != @current.pool {
+    @current = still_of(pool, pen_for(@current.layer.canvas, @size))
+  }
+
   stamp(@pen, @scenery)
   draw_sunlight(@pen, time)
   draw_weed(@pen, time)
+  for site in guides.open_sites { draw_open_site(@pen, site) }
   stamp(@pen, @current.layer)
+  if guides.held is some((site, stone)) { draw_held_stone(@pen, site, stone) }
   for corner in @current.shrimp { draw_shrimp(@pen, corner_point(corner), 1.0, time) }
 }
 

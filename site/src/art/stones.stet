@@ -1,10 +1,14 @@
 // Every stone of a pool, with all that grows on it.
-import ../rules/basin { has_stone, sites }
+import browser
+import ../rules/basin { has_stone, sites, with_stone }
+import ../rules/hex { Hex }
 import ../rules/pool { Pool }
 import ../rules/species { Species }
+import ../rules/stone { Stone }
 import ./crust { draw_crust, draw_survivor }
-import ./shapes { Pen }
+import ./point { Point }
 import ./rock { draw_crevice, draw_ridge, draw_seam, draw_slab, draw_slab_side }
+import ./shapes { Pen, fresh_pen }
 
 pub fn draw_stones(pen: Pen, pool: Pool) {
   laid = sites.filter(site => has_stone(pool, site))
@@ -19,4 +23,11 @@ pub fn draw_stones(pen: Pen, pool: Pool) {
       if patch.crust is some(species) { draw_survivor(pen, place, species, patch.siege) }
     }
   }
+}
+
+// One stone, on a small canvas of its own.
+pub fn draw_loose_stone(canvas: HTMLCanvasElement, stone: Stone) {
+  pen = fresh_pen(canvas, Point(200.0, 200.0), 1.0)
+  pen.translate(0, -7)
+  draw_stones(pen, with_stone(Pool {}, Hex {}, stone))
 }

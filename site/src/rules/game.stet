@@ -49,10 +49,12 @@ pub fn Game.is_over(self) -> Bool { @is_lost() or @tides() >= last_tide }
 
 pub fn Game.allows(self, site: Hex) -> Bool { not @is_over() and is_open(@pool, site) }
 
-// The pool once this move's stone is down, and before the tide comes.
-pub fn Game.pool_with(self, move: Move) -> Pool {
-  with_stone(@pool, move.site, Stone(@hand[move.slot].pattern, turns: move.turns))
+pub fn Game.stone_for(self, move: Move) -> Stone {
+  Stone(@hand[move.slot].pattern, turns: move.turns)
 }
+
+// The pool once this move's stone is down, and before the tide comes.
+pub fn Game.pool_with(self, move: Move) -> Pool { with_stone(@pool, move.site, @stone_for(move)) }
 
 // Lays a stone and brings one tide. Returns false if the move isn't allowed.
 pub fn Game.play(edit self, move: Move) -> Bool {

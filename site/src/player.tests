@@ -1,0 +1,60 @@
+// What the page tests share: a player who points at sites and looks at patches.
+import test_tabs { BrowserTab, TestColor, css, open_blank_tab, wait }
+import ./art/layout { patch_middle, scale_to_fit, site_middle }
+import ./art/point { Point }
+import ./rules/hex { Hex }
+import ./rules/stone { places_under }
+
+pub fn open_pool() -> BrowserTab {
+  tab = open_blank_tab()
+  tab.set_frame_rate(2)
+  tab.visit("/")
+  tab
+}
+
+pub fn pixel_of(tab: BrowserTab, point: Point) -> Point {
+  box = tab.bounding_box(css("#pool"))
+  Point(box.width, box.height) / 2.0 + point * scale_to_fit(box.width, box.height)
+}
+
+pub fn aim_at(tab: BrowserTab, site: Hex) {
+  pixel = pixel_of(tab, site_middle(site))
+  tab.point_at(css("#pool"), pixel.x, pixel.y)
+}
+
+pub fn click_site(tab: BrowserTab, site: Hex) {
+  aim_at(tab, site)
+  tab.pointer_down()
+  tab.pointer_up()
+}
+
+pub fn tap_site(tab: BrowserTab, site: Hex) {
+  pixel = pixel_of(tab, site_middle(site))
+  tab.finger_down(css("#pool"), pixel.x, pixel.y)
+  tab.finger_up()
+}
+
+pub fn text_of(tab: BrowserTab, selector: Str) -> Text { tab.texts(css(selector)).join(" | ") }
+
+pub fn color_at(tab: BrowserTab, point: Point) -> TestColor {
+  pixel = pixel_of(tab, point)
+  tab.color_at(css("#pool"), pixel.x, pixel.y)
+}
+
+// What a patch looks like: s, c or m for a crust, `.` for pale rock, `#` for the dark rock of a
+// ridge or an empty crevice, and `~` for water.
+pub fn look_at(tab: BrowserTab, place: Hex) -> Str {
+  TestColor { r, g, b, .. } = color_at(tab, patch_middle(place) + Point(1.0, 2.0))
+  if r > g + 20 and r > b + 20 {
+    return if g > b + 15 { "s" } else { "c" }
+  }
+
+  if g > r + 30 and g >= b { return "m" }
+  if b > r + 45 { "~" } else if r > 120 { "." } else { "#" }
+}
+
+// Waits for the pool to settle, and reads a stone in the order of its pattern.
+pub fn look_at_stone(tab: BrowserTab, site: Hex) -> Text {
+  wait(2s)
+  places_under(site).map(place => look_at(tab, place)).join("")
+}

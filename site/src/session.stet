@@ -1,0 +1,54 @@
+// The game that's being played, and the stone that the player is holding.
+import ./rules/game { Move, Record, Slot, hand_size }
+import ./rules/hex { Hex }
+import ./rules/stone { Turns }
+
+var record = Record { shore: :cradle, seed: 1 }
+pub live game = @record.replay()
+
+pub var slot: Slot = 0
+pub var turns: [Turns; hand_size] = [0; hand_size]
+
+// A mouse aims only while it hovers. An aim that's held stays until it's moved or used.
+type Aim { site: Hex, is_held: Bool }
+var aim: Aim? = none
+
+pub live planned_move = plan()
+pub live can_confirm = @planned_move is not none and @aim?.is_held == true
+
+fn plan() -> Move? {
+  site = try @aim?.site
+  if not @game.allows(site) { return none }
+  Move { slot: @slot, turns: @turns[@slot], site }
+}
+
+pub fn hover(site: Hex?) {
+  if site is some(open) and @game.allows(open) {
+    @aim = Aim { site: open, is_held: false }
+  } else if not @can_confirm {
+    @aim = none
+  }
+}
+
+// A finger can't hover, so its first tap aims and its second lays the stone.
+pub fn press(site: Hex?) {
+  if site == @planned_move?.site {
+    lay()
+  } else {
+    @aim = site.map(it => Aim { site: it, is_held: true })
+  }
+}
+
+// Picking the stone that's already picked turns it.
+pub fn pick(picked: Slot) {
+  if picked == @slot { turn(1) } else { @slot = picked }
+}
+
+pub fn turn(sixths: Int) { @turns[@slot] = (@turns[@slot] + sixths).floor_mod(6) }
+
+pub fn lay() {
+  move = @planned_move else return
+  @record.moves.push(move)
+  @turns[move.slot] = 0
+  @aim = none
+}
