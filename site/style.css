@@ -9,7 +9,7 @@
   --foam: #9fe4f2;
 }
 
-body { background: var(--night) }
+body, main { background: var(--night) }
 main { display: grid; grid-template: 100dvh / minmax(0, 1fr) 380px }
 h1 { margin: 0; font-size: 1.75rem; font-weight: 500 }
 h1 em { color: var(--foam) }

@@ -1,5 +1,5 @@
-import test_tabs { css }
-import ./player { aim_at, click_site, look_at_stone, open_pool, tap_site, text_of }
+import test_tabs { css, wait }
+import ./player { aim_at, click_site, look_at, look_at_stone, open_pool, tap_site, text_of }
 import ./rules/hex { Hex }
 
 with test_tabs
@@ -83,4 +83,17 @@ test "on a phone, one tap aims, and a second tap or the button lays the stone" {
   tab.tap("Slab")
   tab.tap("Lay stone")
   expect text_of(tab, "#tide") == "2 of 24"
+}
+
+test "a tide takes a moment to grow, unless the player has asked for less motion" {
+  is_calm = each(false, true)
+  tab = open_pool()
+  tab.set_reduced_motion(is_calm)
+  tab.set_frame_rate(10)
+  wait(1s)
+  click_site(tab, west)
+  wait(100ms)
+  expect look_at(tab, Hex(-2, 0)) == (if is_calm { "s" } else { "#" })
+  wait(1s)
+  expect look_at(tab, Hex(-2, 0)) == "s"
 }

@@ -55,6 +55,6 @@ pub fn look_at(tab: BrowserTab, place: Hex) -> Str {
 
 // Waits for the pool to settle, and reads a stone in the order of its pattern.
 pub fn look_at_stone(tab: BrowserTab, site: Hex) -> Text {
-  wait(2s)
+  wait(2.5s)
   places_under(site).map(place => look_at(tab, place)).join("")
 }

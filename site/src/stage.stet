@@ -21,10 +21,11 @@ fn size_in_pixels(canvas: HTMLCanvasElement) -> Point {
 
 fn animate(canvas: HTMLCanvasElement) {
   loop {
-    var painter = Painter(canvas, size_in_pixels(canvas), session.game.pool)
+    var painter = Painter(canvas, size_in_pixels(canvas))
     while painter.size == size_in_pixels(canvas) {
       now = await Window.next_frame()
-      painter.paint(session.game.pool, @guides, now / 1000.0)
+      is_calm = Window.matches_media("(prefers-reduced-motion: reduce)")
+      painter.paint(session.game, @guides, if is_calm { none } else { some(now / 1000.0) })
     }
   }
 }

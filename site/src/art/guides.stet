@@ -7,7 +7,7 @@ import ../rules/stone { Stone }
 import ./layout { site_middle, site_outline }
 import ./point { Point }
 import ./shapes { Pen, add_line, add_polygon, fill_polygon, stroke }
-import ./stones { draw_stones }
+import ./stones { draw_tops }
 
 pub data Guides { open_sites: List<Hex> = [], held: (Hex, Stone)? = none }
 
@@ -21,11 +21,8 @@ pub fn draw_open_site(pen: Pen, site: Hex) {
 }
 
 pub fn draw_held_stone(pen: Pen, site: Hex, stone: Stone) {
-  pen.save()
   pen.begin_path()
   add_polygon(pen, site_outline(site, 0.0), rounding: 0.1)
   stroke(pen, "#c9f5ff", 7.0)
-  pen.clip()
-  draw_stones(pen, with_stone(Pool {}, site, stone))
-  pen.restore()
+  draw_tops(pen, with_stone(Pool {}, site, stone))
 }

@@ -1,46 +1,104 @@
 // Puts each frame together. The scenery and the stones take thousands of strokes, so they're kept
 // on canvases of their own, and only drawn again when they change.
 import browser
+import ../rules/advance { advances }
+import ../rules/basin { laid_sites, with_stone }
+import ../rules/game { Game }
+import ../rules/hex { Hex }
 import ../rules/pool { Pool }
 import ../rules/shrimp { Corner, shrimp_in }
+import ../rules/stone { Stone }
+import ../rules/tide { after_tide }
 import ./guides { Guides, draw_held_stone, draw_open_site }
-import ./layout { corner_point, scale_to_fit }
-import ./shapes { Pen, fresh_pen }
+import ./layout { corner_point, scale_to_fit, site_middle }
 import ./point { Point }
+import ./rock { draw_slab_shadow, draw_slab_side }
 import ./scenery { draw_scenery }
+import ./shapes { Pen, fresh_pen }
 import ./shrimp_art { draw_shrimp }
-import ./stones { draw_stones }
+import ./stones { draw_stones, draw_tops }
+import ./surge {
+  clip_to_growth, crossings, draw_settling_shrimp, draw_splash, ease, growth_ends, surge_ends,
+}
 import ./water { draw_sunlight, draw_weed }
 
 // A pool, with what has been worked out and drawn for it.
-type Still { pool: Pool, shrimp: Set<Corner>, layer: Pen }
+type Still { pool: Pool, sites: List<Hex>, shrimp: Set<Corner>, layer: Pen }
 
-pub type Painter { pub readonly size: Point, pen: Pen, scenery: Pen, current: Still }
+// The move that leads from the previous still to the current one.
+type Surge { site: Hex, stone: Stone, starts: List<Point>, began: F64 }
 
-// A painter suits one size of canvas, which is in the device's pixels.
-pub fn Painter.new(canvas: HTMLCanvasElement, size: Point, pool: Pool) -> Painter {
-  scenery = new_layer(size)
-  draw_scenery(scenery)
-  Painter { size, pen: pen_for(canvas, size), scenery, current: still_of(pool, new_layer(size)) }
+pub type Painter {
+  pub readonly size: Point,
+  pen: Pen,
+  scenery: Pen,
+  previous: Still,
+  current: Still,
+  surge: Surge? = none,
 }
 
-pub fn Painter.paint(edit self, pool: Pool, guides: Guides, time: F64) {
-  if pool != @current.pool {
-    @current = still_of(pool, pen_for(@current.layer.canvas, @size))
-  }
+// A painter suits one size of canvas, which is in the device's pixels.
+pub fn Painter.new(canvas: HTMLCanvasElement, size: Point) -> Painter {
+  scenery = new_layer(size)
+  draw_scenery(scenery)
+  previous = still_of(Pool {}, new_layer(size))
+  current = still_of(Pool {}, new_layer(size))
+  Painter { size, pen: pen_for(canvas, size), scenery, previous, current }
+}
 
+// The time is in seconds. Without one, nothing moves.
+pub fn Painter.paint(edit self, game: Game, guides: Guides, clock: F64?) {
+  if game.pool != @current.pool { @change_to(game, clock) }
+  time = clock else 0.0
   stamp(@pen, @scenery)
   draw_sunlight(@pen, time)
   draw_weed(@pen, time)
+  for site in @current.sites { draw_slab_shadow(@pen, site) }
   for site in guides.open_sites { draw_open_site(@pen, site) }
-  stamp(@pen, @current.layer)
+
+  if @surge is some(move) and 0.0 <= time - move.began < surge_ends {
+    @paint_surge(move, time)
+  } else {
+    stamp(@pen, @current.layer)
+    for corner in @current.shrimp { draw_shrimp(@pen, corner_point(corner), 1.0, time) }
+  }
+
   if guides.held is some((site, stone)) { draw_held_stone(@pen, site, stone) }
-  for corner in @current.shrimp { draw_shrimp(@pen, corner_point(corner), 1.0, time) }
+}
+
+fn Painter.change_to(edit self, game: Game, clock: F64?) {
+  @surge = surge_between(@current.pool, game, clock)
+  next = still_of(game.pool, pen_for(@previous.layer.canvas, @size))
+  @previous = replace(edit @current, next)
+}
+
+// Only a move is animated. Any other change, such as a new game, shows at once.
+fn surge_between(before: Pool, game: Game, clock: F64?) -> Surge? {
+  (site, stone) = try game.last_laid
+  if after_tide(with_stone(before, site, stone)) != game.pool { return none }
+  Surge { site, stone, starts: crossings(advances(before, game.pool)), began: try clock }
+}
+
+fn Painter.paint_surge(self, move: Surge, time: F64) {
+  age = time - move.began
+  draw_splash(@pen, site_middle(move.site), age)
+  draw_slab_side(@pen, move.site)
+  stamp(@pen, @previous.layer)
+  draw_tops(@pen, with_stone(Pool {}, move.site, move.stone))
+
+  @pen.save()
+  clip_to_growth(@pen, move.starts, age)
+  stamp(@pen, @current.layer)
+  @pen.restore()
+
+  // Whatever else has changed, such as a crevice's ring, fades in at the end.
+  stamp(@pen, @current.layer, opacity: ease(age, growth_ends - 0.25, growth_ends))
+  draw_settling_shrimp(@pen, @previous.shrimp, @current.shrimp, age, time)
 }
 
 fn still_of(pool: Pool, layer: Pen) -> Still {
   draw_stones(layer, pool)
-  Still { pool, shrimp: shrimp_in(pool), layer }
+  Still { pool, sites: laid_sites(pool), shrimp: shrimp_in(pool), layer }
 }
 
 fn new_layer(size: Point) -> Pen { pen_for(document.create_element("canvas"), size) }
@@ -50,8 +108,9 @@ fn pen_for(canvas: HTMLCanvasElement, size: Point) -> Pen {
 }
 
 // Copies a layer pixel for pixel.
-fn stamp(pen: Pen, layer: Pen) {
+fn stamp(pen: Pen, layer: Pen, opacity: F64 = 1.0) {
   pen.save()
+  pen.global_alpha = opacity
   pen.reset_transform()
   pen.draw_image(layer.canvas, 0, 0)
   pen.restore()

@@ -9,11 +9,15 @@ import ./point { Point }
 
 const rounding = 0.1
 
-// A slab's shadow and its side, which the slabs in front of it hide.
+pub fn draw_slab_shadow(pen: Pen, site: Hex) {
+  outline = site_outline(site, 1.0).map(it => it + Point(9.0, 24.0))
+  fill_polygon(pen, outline, "rgb(2 16 30 / 0.35)", rounding: 0.25)
+}
+
+// The slabs in front of this one hide its side.
 pub fn draw_slab_side(pen: Pen, site: Hex) {
-  outline = site_outline(site, 1.0)
-  fill_polygon(pen, outline.map(it => it + Point(9.0, 24.0)), "rgb(2 16 30 / 0.35)", rounding: 0.25)
-  fill_polygon(pen, outline.map(it => it + Point(0.0, 13.0)), "#3d4a55", rounding: rounding)
+  outline = site_outline(site, 1.0).map(it => it + Point(0.0, 13.0))
+  fill_polygon(pen, outline, "#3d4a55", rounding: rounding)
 }
 
 pub fn draw_slab(pen: Pen, site: Hex) {

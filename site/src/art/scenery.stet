@@ -11,6 +11,10 @@ pub fn shoreline(angle: F64, beyond: F64) -> Point {
   Point.polar(angle, 528.0 + 16.0 * (6.0 * angle).cos() + 8.0 * (5.0 * angle + 1.0).sin() + beyond)
 }
 
+pub fn water_outline(beyond: F64) -> List<Point> {
+  List.filled_by(60, i => shoreline(F64(i) * tau / 60.0, beyond))
+}
+
 pub fn draw_scenery(pen: Pen) {
   fill_circle(pen, Point {}, 9000.0, "#0d151d")
   draw_floor(pen)
@@ -26,7 +30,7 @@ fn draw_floor(pen: Pen) {
   water.add_color_stop(1, "#237f8d")
   pen.fill_style = water
   pen.begin_path()
-  add_polygon(pen, List.filled_by(60, i => shoreline(F64(i) * tau / 60.0, 45.0)))
+  add_polygon(pen, water_outline(45.0))
   pen.fill()
 
   for i in 0..420 {

@@ -1,6 +1,6 @@
 // Every stone of a pool, with all that grows on it.
 import browser
-import ../rules/basin { has_stone, sites, with_stone }
+import ../rules/basin { laid_sites, with_stone }
 import ../rules/hex { Hex }
 import ../rules/pool { Pool }
 import ../rules/species { Species }
@@ -11,8 +11,12 @@ import ./rock { draw_crevice, draw_ridge, draw_seam, draw_slab, draw_slab_side }
 import ./shapes { Pen, fresh_pen }
 
 pub fn draw_stones(pen: Pen, pool: Pool) {
-  laid = sites.filter(site => has_stone(pool, site))
-  for site in laid { draw_slab_side(pen, site) }
+  for site in laid_sites(pool) { draw_slab_side(pen, site) }
+  draw_tops(pen, pool)
+}
+
+pub fn draw_tops(pen: Pen, pool: Pool) {
+  laid = laid_sites(pool)
   for site in laid { draw_slab(pen, site) }
   for species in Species.all { draw_crust(pen, pool, species) }
   for site in laid { draw_seam(pen, site) }

@@ -30,6 +30,7 @@ pub fn is_open(pool: Pool, site: Hex) -> Bool {
     and site.neighbors().any(other => has_stone(pool, other))
 }
 
+pub fn laid_sites(pool: Pool) -> List<Hex> { sites.filter(site => has_stone(pool, site)) }
 pub fn open_sites(pool: Pool) -> List<Hex> { sites.filter(site => is_open(pool, site)) }
 
 pub fn with_stone(pool: Pool, site: Hex, stone: Stone) -> Pool {

@@ -19,6 +19,7 @@ pub type Game {
   pub readonly pool: Pool,
   pub readonly hand: [Shape; hand_size],
   pub readonly shrimp_by_tide: List<Int> = [],
+  pub readonly last_laid: (Hex, Stone)? = none,
   bag: List<Shape>,
 }
 
@@ -69,6 +70,7 @@ pub fn Game.play(edit self, move: Move) -> Bool {
 
   if not @allows(move.site) { return false }
   @pool = after_tide(@pool_with(move))
+  @last_laid = (move.site, @stone_for(move))
   @hand[move.slot] = @bag[@tides()]
   @shrimp_by_tide.push(shrimp_in(@pool).size)
   true
