@@ -13,6 +13,8 @@ body, main { background: var(--night) }
 main { display: grid; grid-template: 100dvh / minmax(0, 1fr) 380px }
 h1 { margin: 0; font-size: 1.75rem; font-weight: 500 }
 h1 em { color: var(--foam) }
+h2 { margin: 0; font-size: 1.1rem; font-weight: 500 }
+h2 small { color: var(--muted-foreground); font: 0.85rem var(--font-sans); letter-spacing: 0 }
 
 .panel {
   display: flex;

@@ -1,4 +1,5 @@
 import ./hand { Hand }
+import ./outlook { Outlook }
 import ./scoreboard { Scoreboard }
 import ./stage { Stage }
 
@@ -11,6 +12,7 @@ view Page() {
         <Scoreboard/>
       </header>
       <Hand/>
+      <Outlook/>
     </div>
   </main>
 }

@@ -2,6 +2,7 @@
 import test_tabs { BrowserTab, TestColor, css, open_blank_tab, wait }
 import ./art/layout { patch_middle, scale_to_fit, site_middle }
 import ./art/point { Point }
+import ./rules/game { Move }
 import ./rules/hex { Hex }
 import ./rules/stone { places_under }
 
@@ -34,6 +35,15 @@ pub fn tap_site(tab: BrowserTab, site: Hex) {
   tab.finger_up()
 }
 
+pub fn play(tab: BrowserTab, moves: [Move]) {
+  for move in moves {
+    stone = css(".stones button:nth-child({move.slot + 1})")
+    if tab.attribute(stone, "aria-pressed") != "true" { tab.click(stone) }
+    for _ in 0..move.turns { tab.click("Turn") }
+    click_site(tab, move.site)
+  }
+}
+
 pub fn text_of(tab: BrowserTab, selector: Str) -> Text { tab.texts(css(selector)).join(" | ") }
 
 pub fn color_at(tab: BrowserTab, point: Point) -> TestColor {
@@ -44,7 +54,11 @@ pub fn color_at(tab: BrowserTab, point: Point) -> TestColor {
 // What a patch looks like: s, c or m for a crust, `.` for pale rock, `#` for the dark rock of a
 // ridge or an empty crevice, and `~` for water.
 pub fn look_at(tab: BrowserTab, place: Hex) -> Str {
-  TestColor { r, g, b, .. } = color_at(tab, patch_middle(place) + Point(1.0, 2.0))
+  look_at_point(tab, patch_middle(place) + Point(1.0, 2.0))
+}
+
+pub fn look_at_point(tab: BrowserTab, point: Point) -> Str {
+  TestColor { r, g, b, .. } = color_at(tab, point)
   if r > g + 20 and r > b + 20 {
     return if g > b + 15 { "s" } else { "c" }
   }

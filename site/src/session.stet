@@ -1,4 +1,5 @@
 // The game that's being played, and the stone that the player is holding.
+import ./rules/forecast { Forecast }
 import ./rules/game { Move, Record, Slot, hand_size }
 import ./rules/hex { Hex }
 import ./rules/stone { Turns }
@@ -15,6 +16,9 @@ var aim: Aim? = none
 
 pub live planned_move = plan()
 pub live can_confirm = @planned_move is not none and @aim?.is_held == true
+
+pub live idle_forecast = Forecast(@game, none)
+pub live forecast = Forecast(@game, @planned_move)
 
 fn plan() -> Move? {
   site = try @aim?.site

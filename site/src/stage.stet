@@ -11,6 +11,7 @@ import ./session
 live guides = Guides {
   open_sites: if session.game.is_over() { [] } else { open_sites(session.game.pool) },
   held: session.planned_move.map(move => (move.site, session.game.stone_for(move))),
+  forecast: session.forecast,
 }
 
 fn size_in_pixels(canvas: HTMLCanvasElement) -> Point {

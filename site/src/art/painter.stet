@@ -9,7 +9,7 @@ import ../rules/pool { Pool }
 import ../rules/shrimp { Corner, shrimp_in }
 import ../rules/stone { Stone }
 import ../rules/tide { after_tide }
-import ./guides { Guides, draw_held_stone, draw_open_site }
+import ./guides { Guides, draw_open_site, draw_preview }
 import ./layout { corner_point, scale_to_fit, site_middle }
 import ./point { Point }
 import ./rock { draw_slab_shadow, draw_slab_side }
@@ -63,7 +63,7 @@ pub fn Painter.paint(edit self, game: Game, guides: Guides, clock: F64?) {
     for corner in @current.shrimp { draw_shrimp(@pen, corner_point(corner), 1.0, time) }
   }
 
-  if guides.held is some((site, stone)) { draw_held_stone(@pen, site, stone) }
+  draw_preview(@pen, guides, time)
 }
 
 fn Painter.change_to(edit self, game: Game, clock: F64?) {

@@ -5,7 +5,6 @@ import ./hex { Hex }
 import ./pool { Pool }
 import ./shore { Shore }
 import ./shrimp { shrimp_in }
-import ./species { Species }
 import ./stone { Shape, Stone, Turns }
 import ./tide { after_tide, changes_fairly }
 
@@ -45,7 +44,7 @@ pub fn Game.tides(self) -> Int { @shrimp_by_tide.size }
 // Each shrimp is worth a point at every tide that it's there for.
 pub fn Game.score(self) -> Int { @shrimp_by_tide.sum() }
 
-pub fn Game.is_lost(self) -> Bool { Species.all.any(species => @pool.cover(species) == 0) }
+pub fn Game.is_lost(self) -> Bool { not @pool.missing_species().is_empty() }
 pub fn Game.is_over(self) -> Bool { @is_lost() or @tides() >= last_tide }
 
 pub fn Game.allows(self, site: Hex) -> Bool { not @is_over() and is_open(@pool, site) }

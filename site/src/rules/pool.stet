@@ -16,3 +16,11 @@ pub fn Pool.crust_at(self, place: Hex) -> Species? { (try @patches.get(place)).c
 pub fn Pool.cover(self, species: Species) -> Int {
   @patches.count((_, patch) => patch.crust == species)
 }
+
+pub fn Pool.missing_species(self) -> List<Species> {
+  claim every species: Species {
+    result.has(species) == (every _, patch in @patches { patch.crust != species })
+  }
+
+  Species.all.filter(species => @cover(species) == 0)
+}

@@ -1,0 +1,38 @@
+// The forecast in numbers, and a warning if a crust is about to die out.
+import ./session
+import ./wording { names_of }
+
+pub view Outlook() {
+  live coming = session.forecast.shrimp_by_tide
+  live doomed = session.forecast.doomed
+
+  <section class="outlook">
+    <h2>
+      "Shrimp ahead "
+      <small>
+        if session.planned_move is none { "as the pool stands" } else { "with this stone" }
+      </small>
+    </h2>
+    <ol>
+      for i, count in @coming key i {
+        // A forecast only ends early if a crust has died, which leaves no shrimp.
+        gain = count - (session.idle_forecast.shrimp_by_tide.get(i) else 0)
+        <li>
+          <small>"Tide {session.game.tides() + i + 1}"</small>
+          <b>
+            "{count}"
+            if gain > 0 { <sup class="gain">" +{gain}"</sup> }
+            if gain < 0 { <sup class="loss">" −{-gain}"</sup> }
+          </b>
+        </li>
+      }
+    </ol>
+    <p role="status" class.loss={not @doomed.is_empty()}>
+      if @doomed.is_empty() {
+        "All three would live to tide {session.game.tides() + @coming.size}."
+      } else {
+        "{names_of(@doomed)} would die out in {@coming.size.with_noun("tide", "tides")}!"
+      }
+    </p>
+  </section>
+}

@@ -1,0 +1,34 @@
+import test_tabs { wait }
+import ./art/layout { patch_middle }
+import ./player { aim_at, look_at_point, open_pool, play, text_of }
+import ./rules/hex { Hex }
+import ./rules/samples { losing, winning }
+
+with test_tabs
+
+test "the outlook warns of a crust that's about to die out" {
+  tab = open_pool()
+  play(tab, losing(7).moves)
+  expect text_of(tab, ".outlook p") == "Sea mat would die out in 3 tides!"
+  expect text_of(tab, ".outlook li small") == "Tide 8 | Tide 9 | Tide 10"
+}
+
+test "aiming shows an arrow where sponge would grow onto the new stone" {
+  tab = open_pool()
+  aim_at(tab, Hex(-1, 0))
+  wait(1s)
+  expect look_at_point(tab, patch_middle(Hex(-1, 0)).toward(patch_middle(Hex(-2, 0)), 0.62)) == "s"
+}
+
+test "the outlook compares the aimed stone with the pool as it stands, and comes true" {
+  tab = open_pool()
+  play(tab, winning(6).moves)
+  expect text_of(tab, ".outlook h2") == "Shrimp ahead as the pool stands"
+  expect text_of(tab, ".outlook b") == "10 | 6 | 1 | 1"
+  aim_at(tab, Hex(2, 0))
+  expect text_of(tab, ".outlook h2") == "Shrimp ahead with this stone"
+  expect text_of(tab, ".outlook b") == "11 +1 | 6 | 1 | 1"
+  expect text_of(tab, ".outlook p") == "All three would live to tide 10."
+  play(tab, winning(7).moves[6..])
+  expect text_of(tab, ".scoreboard dd") == "26 | 11 | 7 of 24"
+}

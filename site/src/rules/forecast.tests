@@ -1,0 +1,20 @@
+import ./samples { losing, winning }
+
+test "a forecast's first tide is just what the move brings" {
+  var game = winning(0).replay()
+  for move in winning(24).moves {
+    forecast = Forecast(game, move)
+    before = copy game.pool
+    expect game.play(move)
+    expect forecast.next_shrimp == shrimp_in(game.pool)
+    expect forecast.next_advances == advances(before, game.pool)
+  }
+
+  expect game.score() == 80
+}
+
+test "a forecast stops where the game would" {
+  expect Forecast(winning(22).replay(), none).shrimp_by_tide.size == 2
+  expect Forecast(losing(7).replay(), none).shrimp_by_tide == [3, 0, 0]
+  expect Forecast(losing(10).replay(), none) == Forecast {}
+}
