@@ -1,5 +1,6 @@
 import ./hand { Hand }
 import ./outlook { Outlook }
+import ./rivals { Rivals }
 import ./scoreboard { Scoreboard }
 import ./stage { Stage }
 
@@ -13,6 +14,7 @@ view Page() {
       </header>
       <Hand/>
       <Outlook/>
+      <Rivals/>
     </div>
   </main>
 }

@@ -17,6 +17,12 @@ pub fn Species.rival(self) -> Species {
   }
 }
 
+pub fn Species.prey(self) -> Species {
+  claim beats(self, result)
+
+  @rival().rival()
+}
+
 // The circle as SPEC.md gives it.
 pub spec fn beats(winner: Species, loser: Species) -> Bool {
   (winner, loser) is (:sponge, :coral) | (:coral, :sea_mat) | (:sea_mat, :sponge)
