@@ -1,14 +1,20 @@
 // What the page tests share: a player who points at sites and looks at patches.
+import json
 import test_tabs { BrowserTab, TestColor, css, open_blank_tab, wait }
 import ./art/layout { patch_middle, scale_to_fit, site_middle }
 import ./art/point { Point }
-import ./rules/game { Move }
+import ./rules/game { Move, Record }
 import ./rules/hex { Hex }
 import ./rules/stone { places_under }
 
-pub fn open_pool() -> BrowserTab {
+pub fn open_pool(record: Record = Record { shore: :cradle, seed: 1 }) -> BrowserTab {
+  open_with_saved(json.encode(record))
+}
+
+pub fn open_with_saved(text: Str?) -> BrowserTab {
   tab = open_blank_tab()
   tab.set_frame_rate(2)
+  tab.store(:local, "game", text)
   tab.visit("/")
   tab
 }

@@ -1,10 +1,16 @@
 // The game that's being played, and the stone that the player is holding.
+import locale
+import storage
 import ./rules/forecast { Forecast }
 import ./rules/game { Move, Record, Slot, hand_size }
 import ./rules/hex { Hex }
 import ./rules/stone { Turns }
 
-var record = Record { shore: :cradle, seed: 1 }
+var first_record = Record { shore: :cradle, seed: todays_seed() }
+
+// Only the moves are saved. The game is played again from them, so it always keeps the rules.
+live saved = storage.slot("game", @first_record, on.outside_change: put_down())
+live record = @saved.value
 pub live game = @record.replay()
 
 pub var slot: Slot = 0
@@ -19,6 +25,12 @@ pub live can_confirm = @planned_move is not none and @aim?.is_held == true
 
 pub live idle_forecast = Forecast(@game, none)
 pub live forecast = Forecast(@game, @planned_move)
+
+// Everyone gets the same stones on the same day, so friends can compare their scores.
+fn todays_seed() -> Int {
+  today = locale.local_date(Clock.now()) else panic("the clock is outside the calendar")
+  today.day_number()
+}
 
 fn plan() -> Move? {
   site = try @aim?.site
@@ -52,7 +64,25 @@ pub fn turn(sixths: Int) { @turns[@slot] = (@turns[@slot] + sixths).floor_mod(6)
 
 pub fn lay() {
   move = @planned_move else return
-  @record.moves.push(move)
+  save_moves(@record.moves[..@game.tides()] + [move])
   @turns[move.slot] = 0
+  @aim = none
+}
+
+// The stone comes back to the hand, turned as it was.
+pub fn undo() {
+  played = @record.moves[..@game.tides()]
+  move = played.last() else return
+  save_moves(played[..played.size - 1])
+  @slot = move.slot
+  @turns[move.slot] = move.turns
+  @aim = none
+}
+
+fn save_moves(moves: [Move]) { @saved.set(Record { ..@record, moves }) }
+
+fn put_down() {
+  @slot = 0
+  @turns = [0; hand_size]
   @aim = none
 }

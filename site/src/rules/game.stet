@@ -1,4 +1,5 @@
 // A whole game: the hand, the moves, the score and the ending.
+import json { Json }
 import random
 import ./basin { is_open, with_stone }
 import ./hex { Hex }
@@ -13,6 +14,7 @@ pub const hand_size = 3
 
 pub type Slot = Int where 0 <= it < hand_size
 pub data Move { slot: Slot, turns: Turns, site: Hex }
+pub Move is Json
 
 pub type Game {
   pub readonly pool: Pool,
@@ -77,6 +79,7 @@ pub fn Game.play(edit self, move: Move) -> Bool {
 
 // All that it takes to play a game over again.
 pub data Record { shore: Shore, seed: Int, moves: List<Move> = [] }
+pub Record is Json
 
 // It stops at a move that isn't allowed, which only a damaged record has.
 pub fn Record.replay(self) -> Game {

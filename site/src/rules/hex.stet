@@ -1,7 +1,9 @@
 // A grid of hexagons, in axial coordinates. Patches lie on one such grid, and stones on a coarser
 // one.
+import json { Json }
 
 pub data Hex { q: Int = 0, r: Int = 0 }
+pub Hex is Json
 
 pub fn Hex.new(q: Int, r: Int) -> Hex { Hex { q, r } }
 

@@ -1,4 +1,5 @@
 // The three pools that a game can begin in, from gentle to hard.
+import json { Json }
 import ./basin { with_stone }
 import ./hex { Hex }
 import ./pool { Pool }
@@ -10,6 +11,8 @@ pub table Shore | label: Str      | description: Str {
   islands       | "Three Islands" | "Each crust starts alone. You choose where they first meet."
   chase         | "The Chase"     | "Sponge is at coral's heels, and sea mat is cornered. Build it a way out."
 }
+
+pub Shore is Json
 
 table first_stone(shore: Shore, species: Species) -> (Hex, Str) {
   :cradle  | :sponge  => (Hex(0, 0), "....o^.")

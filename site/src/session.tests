@@ -1,0 +1,56 @@
+import test_tabs
+import ./player { click_site, look_at_stone, open_pool, open_with_saved, play, tap_site, text_of }
+import ./rules/samples { winning }
+
+with test_tabs
+
+test "Undo takes back the stone, its tide and its points" {
+  tab = open_pool()
+  expect tab.is_disabled("Undo")
+  play(tab, [Move { slot: 1, turns: 2, site: Hex(-1, 0) }])
+  tab.click("Slab")
+  tab.click("Undo")
+  expect text_of(tab, ".scoreboard dd") == "0 | 1 | 0 of 24" and tab.is_disabled("Undo")
+  expect look_at_stone(tab, Hex(-1, 0)) == "~~~~~~~" and look_at_stone(tab, Hex(0, 0)) == "sssss#s"
+  click_site(tab, Hex(-1, 0))
+  expect look_at_stone(tab, Hex(-1, 0)) == ".#s##.#"
+}
+
+test "a first game is still there after a reload" {
+  tab = open_with_saved(none)
+  click_site(tab, Hex(-1, 0))
+  before = tab.screen()
+  tab.reload()
+  expect text_of(tab, "#tide") == "1 of 24" and tab.screen() == before
+}
+
+test "a move in another tab shows here, and drops the stone that was being aimed" {
+  tab = open_pool()
+  other = open_pool()
+  tap_site(tab, Hex(1, 1))
+  expect tab.is_visible("Lay stone")
+  click_site(other, Hex(-1, 0))
+  expect text_of(tab, "#tide") == "1 of 24" and not tab.is_visible("Lay stone")
+}
+
+test "a save that can't be read gives a new game" {
+  bad_slot = `{"shore":"cradle","seed":1,"moves":[{"slot":3,"turns":0,"site":{"q":-1,"r":0}}]}`
+  tab = open_with_saved(each("nonsense", bad_slot))
+  click_site(tab, Hex(-1, 0))
+  expect text_of(tab, "#tide") == "1 of 24"
+}
+
+test "play goes on from the last good move of a damaged save" {
+  var damaged = winning(3)
+  damaged.moves[1].site = Hex(9, 9)
+  tab = open_pool(record: damaged)
+  click_site(tab, Hex(-1, 0))
+  expect text_of(tab, "#tide") == "2 of 24"
+}
+
+test "the game goes on when the browser has no room to save it" {
+  tab = open_pool()
+  tab.set_storage_full(true)
+  play(tab, winning(2).moves)
+  expect text_of(tab, "#tide") == "2 of 24"
+}
