@@ -26,6 +26,10 @@ h2 small { color: var(--muted-foreground); font: 0.85rem var(--font-sans); lette
 }
 
 .panel > header { display: grid; gap: 10px }
+.panel > footer { display: flex; justify-content: space-between; margin-top: auto }
+
+dialog { background: var(--night) }
+dialog h2 { margin-bottom: 14px; font-size: 1.5rem }
 
 /* On a phone, the pool goes between the score and the rest of the panel. */
 @media (max-width: 800px) {

@@ -1,20 +1,46 @@
+import icons { Icon }
+import ./ending { Ending }
 import ./hand { Hand }
+import ./new_pool { NewPool }
 import ./outlook { Outlook }
 import ./rivals { Rivals }
 import ./scoreboard { Scoreboard }
+import ./session
 import ./stage { Stage }
+
+var is_choosing_pool = false
 
 view Page() {
   <main class="dark">
     <Stage/>
     <div class="panel">
-      <header>
-        <h1>"Three Rivals " <em>"Rock Pool"</em></h1>
-        <Scoreboard/>
-      </header>
-      <Hand/>
-      <Outlook/>
+      <Heading/>
+      if session.game.is_over() {
+        <Ending/>
+      } else {
+        <Hand/>
+        <Outlook/>
+      }
       <Rivals/>
+      <footer>
+        <button class="ghost" on.click={@is_choosing_pool = true}>
+          <Icon name={icons.shell}/>"New pool"
+        </button>
+      </footer>
     </div>
+    if @is_choosing_pool { <NewPool on.close={@is_choosing_pool = false}/> }
   </main>
+}
+
+view Heading() {
+  <header>
+    <hgroup>
+      <h1>"Three Rivals " <em>"Rock Pool"</em></h1>
+      <p id="shore">
+        {session.record.shore.label}
+        if session.best_score(session.record.shore) is some(best) { " · best {best}" }
+      </p>
+    </hgroup>
+    <Scoreboard/>
+  </header>
 }

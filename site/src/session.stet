@@ -4,14 +4,17 @@ import storage
 import ./rules/forecast { Forecast }
 import ./rules/game { Move, Record, Slot, hand_size }
 import ./rules/hex { Hex }
+import ./rules/shore { Shore }
 import ./rules/stone { Turns }
 
 var first_record = Record { shore: :cradle, seed: todays_seed() }
 
 // Only the moves are saved. The game is played again from them, so it always keeps the rules.
 live saved = storage.slot("game", @first_record, on.outside_change: put_down())
-live record = @saved.value
+pub live record = @saved.value
 pub live game = @record.replay()
+
+live best_scores = storage.slot("best", Map<Shore, Int>())
 
 pub var slot: Slot = 0
 pub var turns: [Turns; hand_size] = [0; hand_size]
@@ -67,6 +70,7 @@ pub fn lay() {
   save_moves(@record.moves[..@game.tides()] + [move])
   @turns[move.slot] = 0
   @aim = none
+  if @game.is_won() { keep_best(@record.shore, @game.score()) }
 }
 
 // The stone comes back to the hand, turned as it was.
@@ -77,6 +81,23 @@ pub fn undo() {
   @slot = move.slot
   @turns[move.slot] = move.turns
   @aim = none
+}
+
+pub fn start(shore: Shore, uses_todays_stones: Bool) {
+  seed = if uses_todays_stones { todays_seed() } else { Random.below(1_000_000_000) }
+  @saved.set(Record { shore, seed })
+  put_down()
+}
+
+pub fn start_again() {
+  save_moves([])
+  put_down()
+}
+
+pub fn best_score(shore: Shore) -> Int? { @best_scores.value.get(shore) }
+
+fn keep_best(shore: Shore, score: Int) {
+  @best_scores.change(it => it[shore] = max(score, it.get(shore) else score))
 }
 
 fn save_moves(moves: [Move]) { @saved.set(Record { ..@record, moves }) }

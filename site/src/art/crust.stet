@@ -131,6 +131,6 @@ pub fn draw_survivor(pen: Pen, place: Hex, species: Species, siege: Int) {
     pen.begin_path()
     pen.arc(middle.x, middle.y, 18, start + 0.2, start + piece - 0.2)
     stroke(pen, "#0c1119", 6.0)
-    if i >= siege { stroke(pen, "white", 3.0) }
+    if i >= siege { stroke(pen, colors.light, 3.0) }
   }
 }

@@ -28,7 +28,7 @@ pub fn draw_preview(pen: Pen, guides: Guides, time: F64) {
   (site, stone) = guides.held else return
   draw_held_stone(pen, site, stone)
   for advance in guides.forecast.next_advances { draw_arrow(pen, advance) }
-  for corner in guides.forecast.next_shrimp { draw_shrimp_ring(pen, corner_point(corner), time) }
+  for corner in guides.forecast.new_shrimp { draw_shrimp_ring(pen, corner_point(corner), time) }
 }
 
 fn draw_held_stone(pen: Pen, site: Hex, stone: Stone) {
@@ -57,10 +57,10 @@ fn draw_arrow(pen: Pen, advance: Advance) {
 fn draw_shrimp_ring(pen: Pen, corner: Point, time: F64) {
   pen.save()
   pen.begin_path()
-  add_circle(pen, corner, 24.0)
-  pen.set_line_dash([0.1, 9.3])
+  add_circle(pen, corner, 12.0)
+  stroke(pen, "#1c55b0", 7.0)
+  pen.set_line_dash([0.1, 9.32])
   pen.line_dash_offset = time * -12.0
-  stroke(pen, "#13202e", 7.5)
-  stroke(pen, "white", 4.5)
+  stroke(pen, "white", 4.0)
   pen.restore()
 }

@@ -63,7 +63,7 @@ pub fn draw_ridge(pen: Pen, place: Hex) {
     fill_polygon(pen, [corner, next, peak], "hsl(220 16% {29.0 - 13.0 * (facing - 0.9).cos()}%)")
   }
 
-  fill_polygon(pen, foot.map(it => peak.toward(it, 0.24)), "#7b869a")
+  fill_polygon(pen, foot.map(it => peak.toward(it, 0.24)), "#6f7a8e")
 }
 
 pub fn draw_crevice(pen: Pen, place: Hex) {

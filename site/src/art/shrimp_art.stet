@@ -5,16 +5,18 @@ import ./shapes { Pen, add_line, fill_circle, fill_polygon, stroke }
 import ./point { Point }
 
 const shell = "#fffaf2"
-const band = "#ffd9c4"
+const band = "#ffb08f"
 const ink = "#33202e"
 
 pub fn draw_shrimp(pen: Pen, corner: Point, size: F64, time: F64) {
   phase = time * 2.0 + corner.noise(0) * tau
   pen.save()
   pen.translate(corner.x, corner.y)
-  pen.scale(if corner.noise(1) < 0.5 { size } else { -size }, size)
+  pen.scale(0.88 * size, 0.88 * size)
+  if corner.noise(1) < 0.5 { pen.scale(-1, 1) }
   pen.rotate(corner.noise(2) - 0.5 + 0.12 * phase.sin())
-  fill_circle(pen, Point {}, 22.0, "rgb(12 28 48 / 0.62)")
+  fill_circle(pen, Point {}, 21.0, "#1c55b0")
+  stroke(pen, "#0c2654", 2.0)
   draw_feelers(pen, phase)
   draw_body(pen, 0.52 + 0.025 * (phase * 1.7).sin())
   pen.restore()
@@ -24,16 +26,16 @@ fn draw_feelers(pen: Pen, phase: F64) {
   pen.begin_path()
   for leg in 0..4 {
     hip = Point(6.0 - 3.5 * F64(leg), -6.0)
-    add_line(pen, hip, hip + Point.polar(1.2 + 0.25 * (phase * 3.0 + F64(leg)).sin(), 9.0))
+    add_line(pen, hip, hip + Point.polar(1.2 + 0.25 * (phase * 3.0 + F64(leg)).sin(), 7.5))
   }
 
-  for reach in [1.0, 0.75] {
-    pen.move_to(14, -9)
+  for reach in [1.0, 0.8] {
+    pen.move_to(13, -8)
     pen.quadratic_curve_to(
-      31.0 * reach,
-      -3,
-      17.0 * reach + 3.0 * (phase + reach * 9.0).sin(),
-      15.0 * reach,
+      24.0 * reach,
+      0,
+      14.0 * reach + 2.0 * (phase + reach * 9.0).sin(),
+      12.0 * reach,
     )
   }
 
@@ -53,11 +55,11 @@ fn draw_body(pen: Pen, curl: F64) {
   fill_polygon(pen, fan, shell, rounding: 0.15)
   for i in reverse 0..6 {
     segment = Point.polar(-1.7 - F64(i) * curl, 9.5 + 0.3 * F64(i))
-    fill_circle(pen, segment, 6.4 - 0.62 * F64(i), if i % 2 == 0 { band } else { shell })
+    fill_circle(pen, segment, 5.8 - 0.56 * F64(i), if i % 2 == 1 { band } else { shell })
   }
 
   head = [
-    Point(-3.0, -17.0), Point(10.0, -15.5), Point(21.0, -9.0), Point(9.0, -2.5), Point(-3.0, -3.0),
+    Point(-2.0, -16.0), Point(8.0, -14.0), Point(21.0, -11.0), Point(8.0, -4.5), Point(-2.0, -4.0),
   ]
   fill_polygon(pen, head, shell, rounding: 0.35)
   fill_circle(pen, Point(9.5, -10.5), 1.8, ink)

@@ -6,7 +6,8 @@ import ../rules/pool { Pool }
 import ../rules/species { Species }
 import ../rules/stone { Stone }
 import ./crust { draw_crust, draw_survivor }
-import ./point { Point }
+import ./layout { site_middle, stone_radius }
+import ./point { Point, average }
 import ./rock { draw_crevice, draw_ridge, draw_seam, draw_slab, draw_slab_side }
 import ./shapes { Pen, fresh_pen }
 
@@ -29,9 +30,16 @@ pub fn draw_tops(pen: Pen, pool: Pool) {
   }
 }
 
-// One stone, on a small canvas of its own.
+// Fits a few stones on a small canvas of their own.
+pub fn draw_small_pool(canvas: HTMLCanvasElement, pool: Pool) {
+  middles = laid_sites(pool).map(site_middle)
+  middle = average(middles) + Point(0.0, 7.0)
+  reach = middles.map(it => (it - middle).length()).max() else 0.0
+  pen = fresh_pen(canvas, Point(200.0, 200.0), 96.0 / (reach + stone_radius))
+  pen.translate(-middle.x, -middle.y)
+  draw_stones(pen, pool)
+}
+
 pub fn draw_loose_stone(canvas: HTMLCanvasElement, stone: Stone) {
-  pen = fresh_pen(canvas, Point(200.0, 200.0), 1.0)
-  pen.translate(0, -7)
-  draw_stones(pen, with_stone(Pool {}, Hex {}, stone))
+  draw_small_pool(canvas, with_stone(Pool {}, Hex {}, stone))
 }

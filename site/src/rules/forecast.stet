@@ -10,7 +10,7 @@ const tides_ahead = 4
 // It stops where the game would, so any species that are `doomed` die out at its last tide.
 pub data Forecast {
   next_advances: List<Advance> = [],
-  next_shrimp: Set<Corner> = Set(),
+  new_shrimp: Set<Corner> = Set(),
   shrimp_by_tide: List<Int> = [],
   doomed: List<Species> = [],
 }
@@ -25,7 +25,7 @@ pub fn Forecast.new(game: Game, move: Move?) -> Forecast {
     shrimp = shrimp_in(pool)
     if tide == 0 {
       forecast.next_advances = advances(game.pool, pool)
-      forecast.next_shrimp = shrimp
+      forecast.new_shrimp = shrimp.difference(shrimp_in(game.pool))
     }
 
     forecast.shrimp_by_tide.push(shrimp.size)

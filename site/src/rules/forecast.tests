@@ -6,7 +6,8 @@ test "a forecast's first tide is just what the move brings" {
     forecast = Forecast(game, move)
     before = copy game.pool
     expect game.play(move)
-    expect forecast.next_shrimp == shrimp_in(game.pool)
+    expect forecast.new_shrimp == shrimp_in(game.pool).difference(shrimp_in(before))
+    expect forecast.shrimp_by_tide.first() == game.shrimp_by_tide.last()
     expect forecast.next_advances == advances(before, game.pool)
   }
 

@@ -48,6 +48,7 @@ pub fn Game.score(self) -> Int { @shrimp_by_tide.sum() }
 
 pub fn Game.is_lost(self) -> Bool { not @pool.missing_species().is_empty() }
 pub fn Game.is_over(self) -> Bool { @is_lost() or @tides() >= last_tide }
+pub fn Game.is_won(self) -> Bool { @is_over() and not @is_lost() }
 
 pub fn Game.allows(self, site: Hex) -> Bool { not @is_over() and is_open(@pool, site) }
 

@@ -1,0 +1,64 @@
+// How the game went, once it's over.
+import icons { Icon }
+import ./rules/game { last_tide }
+import ./session
+import ./wording { names_of }
+
+// The scores at which a pool that has lived earns each of its stars.
+const star_scores = [0, 40, 80]
+
+pub view Ending() {
+  live missing = session.game.pool.missing_species()
+
+  <section class="ending">
+    <h2 tabindex="-1" autofocus>
+      if @missing.is_empty() { "All three lived!" } else { "{names_of(@missing)} died out" }
+    </h2>
+    if @missing.is_empty() {
+      <Stars score={session.game.score()}/>
+    } else {
+      <p>
+        "The circle broke at tide {session.game.tides()}. Undo a few stones, and give the weakest crust a crevice, or fresh rock to run to."
+      </p>
+    }
+    <ShrimpChart/>
+    <div class="buttons">
+      <button class="primary" on.click={session.start_again()}>"Try again"</button>
+      <button on.click={session.undo()}><Icon name={icons.undo_2}/>"Undo"</button>
+    </div>
+  </section>
+}
+
+view Stars(score: Int) {
+  live earned = star_scores.count(needed => score >= needed)
+
+  <p>
+    <span class="stars" role="img" aria-label="{@earned} of 3 stars">
+      "{"★".repeat(@earned)}{"☆".repeat(3 - @earned)}"
+    </span>
+    if star_scores.get(@earned) is some(needed) {
+      " Score {needed} for the next star."
+    } else {
+      " A teeming pool."
+    }
+  </p>
+}
+
+view ShrimpChart() {
+  live counts = session.game.shrimp_by_tide
+  live most = @counts.max() else 0
+
+  <figure>
+    <svg
+      viewBox="0 0 {last_tide * 10} 42"
+      role="img"
+      aria-label={@counts.map(count => "{count}").join(", ")}
+    >
+      for tide, count in @counts key tide {
+        height = 2 + 40 * count / max(@most, 1)
+        <rect x={tide * 10 + 1} y={42 - height} width="8" height={height} rx="1.5"/>
+      }
+    </svg>
+    <figcaption>"Shrimp at each tide, {@most} at most"</figcaption>
+  </figure>
+}

@@ -1,0 +1,87 @@
+import test_tabs { css }
+import ./art/layout { corner_point }
+import ./art/point { Point }
+import ./player { click_site, color_at, look_at, open_pool, play, text_of }
+import ./rules/basin { sites }
+import ./rules/hex { Hex }
+import ./rules/samples { losing, winning }
+import ./rules/shrimp { Corner }
+import ./rules/stone { places_under }
+
+with test_tabs
+
+test "a whole game ends with its score, its stars and its chart" {
+  set_time_limit(120s)
+  tab = open_pool()
+  play(tab, winning(24).moves)
+  expect text_of(tab, ".scoreboard dd") == "80 | 8 | 24 of 24"
+  expect text_of(tab, ".ending h2, .ending p") == "All three lived! | ★★★ A teeming pool."
+  expect tab.attribute(css("figure svg"), "aria-label")
+    == "1, 1, 3, 1, 4, 5, 11, 6, 1, 1, 2, 3, 3, 2, 1, 3, 1, 0, 2, 4, 5, 5, 7, 8"
+  expect text_of(tab, "figcaption") == "Shrimp at each tide, 11 at most"
+  expect tab.attribute(css("figure rect:nth-of-type(7)"), "height") == "42"
+  expect tab.attribute(css("figure rect:nth-of-type(18)"), "height") == "2"
+  click_site(tab, Hex(0, 3))
+  tab.reload()
+  expect text_of(tab, "#tide") == "24 of 24" and text_of(tab, "#shore") == "The Cradle · best 80"
+}
+
+test "a full pool is drawn patch for patch" {
+  set_time_limit(120s)
+  tab = open_pool(record: winning(24))
+  test_tabs.wait(1s)
+  stones = sites.map(site => places_under(site).map(place => look_at(tab, place)).join(""))
+  expected = """
+    ~~~~~~~ ~~~~~~~ ~~~~~~~ ~~~~~~~
+    m##c##m ccccccc ~~~~~~~ ~~~~~~~ ~~~~~~~
+    smsssmc sccsmsc csccccc s#c#ssc sccsscc ##cs#cc
+    #cmsssm ccccccs cc#s#cc smmms#s m#mmm#c #ssmmss ##cc#sc
+    mc#s#mc #m#sm#s sssccmc mmm#ssm #mmmmmm #c#mm#s
+    ss##sss mmmmmmm ccmmmcs mm##mmm m##mmmm
+    ~~~~~~~ ~~~~~~~ ..#..mm ~~~~~~~
+    """
+  expect stones.join(" ") == expected.replace("\n", " ")
+}
+
+test "shrimp are drawn at the corners where three colors meet, and at no others nearby" {
+  set_time_limit(120s)
+  tab = open_pool(record: winning(24))
+  test_tabs.wait(1s)
+  var seen = List<(Int, Int, Bool)>()
+  for q in -4..=0 {
+    for r in -1..=2 {
+      for is_right in [false, true] {
+        // A shrimp's pale back arches over its corner.
+        back = color_at(tab, corner_point(Corner { place: Hex(q, r), is_right }) - Point(0.0, 10.0))
+        if back.r == 255 and back.g > 210 and back.b > 190 { seen.push((q, r, is_right)) }
+      }
+    }
+  }
+
+  expect seen == [(-3, 1, false), (-3, 1, true), (-2, 1, true), (-1, 0, false)]
+}
+
+test "the game is lost when a crust dies out, and Undo brings it back" {
+  tab = open_pool(record: losing(9))
+  play(tab, losing(10).moves[9..])
+  click_site(tab, Hex(1, 1))
+  expect text_of(tab, ".ending h2") == "Sea mat died out" and tab.count(css(".stars")) == 0
+  expect text_of(tab, ".scoreboard dd") == "16 | 0 | 10 of 24"
+    and text_of(tab, "#shore") == "The Cradle"
+  tab.click("Undo")
+  expect text_of(tab, ".outlook p") == "Sea mat would die out in 1 tide!"
+}
+
+test "Try again deals the same stones" {
+  tab = open_pool(record: losing(10))
+  tab.click("Try again")
+  expect text_of(tab, "#tide") == "0 of 24"
+    and text_of(tab, ".stones button") == "Cove | Neck | Slab"
+}
+
+test "a lower score doesn't replace the best one" {
+  tab = open_pool(record: winning(23))
+  tab.store(:local, "best", `[["cradle",95]]`)
+  play(tab, winning(24).moves[23..])
+  expect text_of(tab, "#score") == "80" and text_of(tab, "#shore") == "The Cradle · best 95"
+}

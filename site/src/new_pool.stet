@@ -1,0 +1,45 @@
+// The dialog that starts another game.
+import browser
+import widgets/dialog
+import ./art/stones { draw_small_pool }
+import ./rules/shore { Shore }
+import ./session
+
+pub view NewPool(on.close) {
+  var uses_todays_stones = true
+
+  <dialog.Dialog aria-label="Choose a pool" on.close={on.close()}>
+    <h2>"Choose a pool"</h2>
+    <div class="shores">
+      for choice in Shore.all {
+        <button
+          class="plain"
+          on.click={
+            session.start(choice, @uses_todays_stones)
+            on.close()
+          }
+        >
+          <canvas
+            aria-hidden="true"
+            on.mount={draw_small_pool(element, choice.first_pool())}
+          ></canvas>
+          <span>
+            <b>{choice.label}</b>
+            <small>{choice.description}</small>
+            if session.best_score(choice) is some(best) {
+              <small class="best">"Your best: {best}"</small>
+            }
+          </span>
+        </button>
+      }
+    </div>
+    <label>
+      <input type="checkbox" role="switch" checked={edit @uses_todays_stones}/>
+      "Today's stones, in the same order for everyone"
+    </label>
+    if session.game.tides() > 0 and not session.game.is_over() {
+      <p class="warning">"This ends the game that you're playing."</p>
+    }
+    <footer><button on.click={on.close()}>"Cancel"</button></footer>
+  </dialog.Dialog>
+}
