@@ -1,6 +1,7 @@
 import icons { Icon }
 import ./ending { Ending }
 import ./hand { Hand }
+import ./keyboard
 import ./new_pool { NewPool }
 import ./outlook { Outlook }
 import ./rivals { Rivals }
@@ -11,7 +12,7 @@ import ./stage { Stage }
 var is_choosing_pool = false
 
 view Page() {
-  <main class="dark">
+  <main class="dark" on.keydown={keyboard.handle(event)}>
     <Stage/>
     <div class="panel">
       <Heading/>

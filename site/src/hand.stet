@@ -21,6 +21,14 @@ pub view Hand() {
     </div>
     <div class="tools">
       <button on.click={session.turn(1)}><Icon name={icons.rotate_cw}/>"Turn"</button>
+      <button
+        on.click={
+          session.show_hint()
+          Window.focus("pool")
+        }
+      >
+        <Icon name={icons.lightbulb}/>"Hint"
+      </button>
       <button disabled={session.game.tides() == 0} on.click={session.undo()}>
         <Icon name={icons.undo_2}/>"Undo"
       </button>

@@ -4,6 +4,7 @@ import storage
 import ./rules/forecast { Forecast }
 import ./rules/game { Move, Record, Slot, hand_size }
 import ./rules/hex { Hex }
+import ./rules/hint { suggest }
 import ./rules/shore { Shore }
 import ./rules/stone { Turns }
 
@@ -51,11 +52,16 @@ pub fn hover(site: Hex?) {
 
 // A finger can't hover, so its first tap aims and its second lays the stone.
 pub fn press(site: Hex?) {
-  if site == @planned_move?.site {
-    lay()
-  } else {
-    @aim = site.map(it => Aim { site: it, is_held: true })
-  }
+  if site == @planned_move?.site { lay() } else { hold(site) }
+}
+
+pub fn hold(site: Hex?) { @aim = site.map(it => Aim { site: it, is_held: true }) }
+
+pub fn show_hint() {
+  move = suggest(@game) else return
+  @slot = move.slot
+  @turns[move.slot] = move.turns
+  hold(move.site)
 }
 
 // Picking the stone that's already picked turns it.

@@ -52,6 +52,7 @@ pub view Stage() {
       on.pointermove={follow(event)}
       on.pointerleave={session.hover(none)}
       on.click={session.press(site_under(event))}
+      on.keydown.enter={session.lay()}
       on.contextmenu.prevent={session.turn(1)}
     ></canvas>
     if session.can_confirm {

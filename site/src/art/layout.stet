@@ -62,8 +62,7 @@ fn meeting_point(places: [Hex; 3]) -> Point {
   [one, other] = Set.of(places.map(site_of)).keys() else return point
   (from, to) = (site_middle(one), site_middle(other))
   across = (to - from) / stone_width
-  offset = point - from.toward(to, 0.5)
-  point - across * (offset.x * across.x + offset.y * across.y)
+  point - across * (point - from.toward(to, 0.5)).dot(across)
 }
 
 // The site whose stone has this patch.

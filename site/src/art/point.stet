@@ -8,6 +8,7 @@ pub fn Point.new(x: F64, y: F64) -> Point { Point { x, y } }
 pub fn Point.polar(angle: F64, length: F64) -> Point { Point(angle.cos(), angle.sin()) * length }
 
 pub fn Point.length(self) -> F64 { (@x * @x + @y * @y).sqrt() }
+pub fn Point.dot(self, other: Point) -> F64 { @x * other.x + @y * other.y }
 pub fn Point.angle(self) -> F64 { @y.atan2(@x) }
 pub fn Point.toward(self, other: Point, share: F64) -> Point { self + (other - self) * share }
 

@@ -13,6 +13,7 @@ pub data Forecast {
   new_shrimp: Set<Corner> = Set(),
   shrimp_by_tide: List<Int> = [],
   doomed: List<Species> = [],
+  least_cover: Int = 0,
 }
 
 // With no move, it's the forecast for the pool as it stands.
@@ -33,5 +34,6 @@ pub fn Forecast.new(game: Game, move: Move?) -> Forecast {
     if not forecast.doomed.is_empty() { break }
   }
 
+  forecast.least_cover = Species.all.map(species => pool.cover(species)).min() else 0
   forecast
 }

@@ -1,0 +1,54 @@
+// Playing by the keyboard.
+import widgets/shortcuts { Command }
+import ./art/layout { site_middle }
+import ./art/point { Point }
+import ./rules/basin { open_sites }
+import ./rules/game { Slot }
+import ./rules/hex { Hex }
+import ./session
+
+pub type Deed = pick(Slot) | turn(Int) | aim(Point) | undo | hint
+
+pub const commands: List<Command<Deed>> = [
+  Command { id: :pick(0), label: "First stone", keys: "1" },
+  Command { id: :pick(1), label: "Second stone", keys: "2" },
+  Command { id: :pick(2), label: "Third stone", keys: "3" },
+  Command { id: :turn(1), label: "Turn", keys: "r" },
+  Command { id: :turn(-1), label: "Turn back", keys: "shift+r" },
+  Command { id: :undo, label: "Undo", keys: "u" },
+  Command { id: :hint, label: "Hint", keys: "h" },
+  Command { id: :aim(Point(-1.0, 0.0)), label: "Aim left", keys: "left" },
+  Command { id: :aim(Point(1.0, 0.0)), label: "Aim right", keys: "right" },
+  Command { id: :aim(Point(0.0, -1.0)), label: "Aim up", keys: "up" },
+  Command { id: :aim(Point(0.0, 1.0)), label: "Aim down", keys: "down" },
+]
+
+var listener = shortcuts.Listener()
+
+pub fn handle(event: KeyEvent) {
+  deed = @listener.press(event, commands) else return
+  match deed {
+    :pick(slot) => session.pick(slot)
+    :turn(sixths) => session.turn(sixths)
+    :aim(direction) => aim(direction)
+    :undo => session.undo()
+    :hint => session.show_hint()
+  }
+
+  // Enter lays the stone only while the pool has the focus, so that it still works on a button.
+  Window.focus("pool")
+}
+
+fn aim(direction: Point) {
+  from = session.planned_move?.site else session.game.last_laid?.0 else Hex {}
+  if next_site(open_sites(session.game.pool), from, direction) is some(site) { session.hold(site) }
+}
+
+// The nearest open site that lies that way, favoring those that are straight ahead.
+fn next_site(open: [Hex], from: Hex, direction: Point) -> Hex? {
+  ahead = open.filter(site => (site_middle(site) - site_middle(from)).dot(direction) > 1.0)
+  ahead.min_by(site => {
+    step = site_middle(site) - site_middle(from)
+    3.0 * step.length() - 2.0 * step.dot(direction)
+  })
+}

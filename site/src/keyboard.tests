@@ -1,0 +1,67 @@
+import random
+import test_tabs
+import ./player { aim_at, look_at_stone, open_pool, text_of }
+import ./rules/game { Game, Move }
+import ./rules/samples { losing }
+import ./rules/shore { Shore }
+
+with test_tabs
+
+test "a stone can be picked, turned, aimed, laid and taken back by keys" {
+  tab = open_pool()
+  for key in ["enter", "2", "r", "r", "r", "shift+r", "left", "enter", "enter"] { tab.press(key) }
+  expect text_of(tab, "#tide") == "1 of 24" and look_at_stone(tab, Hex(-1, 0)) == ".#s##.#"
+  tab.press("u")
+  tab.press("u")
+  expect text_of(tab, "#tide") == "0 of 24"
+}
+
+test "Enter on a button presses it, and doesn't lay the stone" {
+  tab = open_pool()
+  tab.press("left")
+  tab.press_in("Turn", "enter")
+  expect text_of(tab, "#tide") == "0 of 24" and tab.is_visible("Lay stone")
+}
+
+test "no key plays on once the game is over" {
+  tab = open_pool(record: losing(10))
+  for key in ["left", "enter", "h", "enter"] { tab.press(key) }
+  expect text_of(tab, "#tide") == "10 of 24"
+}
+
+test "a hint aims a stone that helps, and stays while the mouse leaves the pool" {
+  tab = open_pool(record: losing(6))
+  expect text_of(tab, ".outlook p") == "Sea mat would die out in 4 tides!"
+  tab.click("Hint")
+  aim_at(tab, Hex(4, -1))
+  expect text_of(tab, "#tide, .outlook p") == "6 of 24 | All three would live to tide 10."
+  tab.click("Lay stone")
+  expect text_of(tab, "#tide") == "7 of 24"
+}
+
+fn reachable(open: [Hex], start: Hex) -> Set<Hex> {
+  var seen = Set<Hex>(), waiting: List<Hex> = [start]
+  while waiting.pop() is some(from) {
+    for command in commands {
+      if command.id is :aim(direction)
+          and next_site(open, from, direction) is some(site)
+          and seen.add(site) {
+        waiting.push(site)
+      }
+    }
+  }
+
+  seen
+}
+
+test "the arrow keys can reach every open site" {
+  set_time_limit(120s)
+  for seed in 0..300 {
+    var game = Game(Shore.all[seed % 3], seed), rng = random.new(seed)
+    while not game.is_over() {
+      open = open_sites(game.pool)
+      expect reachable(open, game.last_laid?.0 else Hex {}) == Set.of(open)
+      expect game.play(Move { slot: 0, turns: 0, site: open[rng.below(open.size)] })
+    }
+  }
+}

@@ -1,0 +1,34 @@
+// Suggests a move by trying the forecast for each one.
+import ./basin { open_sites }
+import ./forecast { Forecast }
+import ./game { Game, Move, hand_size }
+import ./stone { Stone }
+
+pub fn suggest(game: Game) -> Move? {
+  distinct_moves(game).max_by(move => merit(Forecast(game, move)))
+}
+
+// Staying alive comes first. After that it's shrimp, and room for the weakest crust until it's
+// safe.
+fn merit(forecast: Forecast) -> (Bool, Int, Int) {
+  safe_cover = 12
+  worth = 2 * forecast.shrimp_by_tide.sum() + min(forecast.least_cover, safe_cover)
+  (forecast.doomed.is_empty(), forecast.shrimp_by_tide.size, worth)
+}
+
+// Many stones look the same after a turn, and those are only tried once.
+fn distinct_moves(game: Game) -> List<Move> {
+  var moves = List<Move>(), tried = List<Stone>()
+  if game.is_over() { return moves }
+  open = open_sites(game.pool)
+  for slot in 0..hand_size {
+    for turns in 0..6 {
+      stone = Stone(game.hand[slot].pattern, turns: turns)
+      if tried.has(stone) { continue }
+      tried.push(stone)
+      for site in open { moves.push(Move { slot, turns, site }) }
+    }
+  }
+
+  moves
+}

@@ -1,0 +1,15 @@
+import ./samples { losing }
+import ./shore { Shore }
+
+test "following the hints keeps each pool alive, and earns a second star" {
+  set_time_limit(120s)
+  var game = Game(each(Shore.cradle, Shore.islands, Shore.chase), 1)
+  while suggest(game) is some(move) { expect game.play(move) }
+  expect game.is_won() and game.score() >= 40
+}
+
+test "a hint saves a crust that would otherwise die" {
+  game = losing(6).replay()
+  expect Forecast(game, none).doomed == [:sea_mat]
+  expect Forecast(game, suggest(game)).doomed.is_empty()
+}
