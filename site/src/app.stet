@@ -1,6 +1,7 @@
 import icons { Icon }
 import ./ending { Ending }
 import ./hand { Hand }
+import ./help { FieldGuide, HowToPlay }
 import ./keyboard
 import ./new_pool { NewPool }
 import ./outlook { Outlook }
@@ -10,6 +11,7 @@ import ./session
 import ./stage { Stage }
 
 var is_choosing_pool = false
+var is_reading_rules = false
 
 view Page() {
   <main class="dark" on.keydown={keyboard.handle(event)}>
@@ -23,13 +25,18 @@ view Page() {
         <Outlook/>
       }
       <Rivals/>
+      <FieldGuide/>
       <footer>
+        <button class="ghost" on.click={@is_reading_rules = true}>
+          <Icon name={icons.book_open}/>"How to play"
+        </button>
         <button class="ghost" on.click={@is_choosing_pool = true}>
           <Icon name={icons.shell}/>"New pool"
         </button>
       </footer>
     </div>
     if @is_choosing_pool { <NewPool on.close={@is_choosing_pool = false}/> }
+    if @is_reading_rules { <HowToPlay on.close={@is_reading_rules = false}/> }
   </main>
 }
 

@@ -4,6 +4,7 @@ import ./art/guides { Guides }
 import ./art/layout { point_under, site_at }
 import ./art/painter { Painter }
 import ./art/point { Point }
+import ./help { Coach }
 import ./rules/basin { open_sites }
 import ./rules/hex { Hex }
 import ./session
@@ -55,6 +56,7 @@ pub view Stage() {
       on.keydown.enter={session.lay()}
       on.contextmenu.prevent={session.turn(1)}
     ></canvas>
+    <Coach/>
     if session.can_confirm {
       <button class="primary confirm" on.click={session.lay()}>"Lay stone"</button>
     }

@@ -1,0 +1,27 @@
+.coach {
+  position: absolute;
+  inset: 14px 12px auto;
+  width: fit-content;
+  margin: 0 auto;
+  padding: 8px 18px;
+  border: 1px solid #9fe4f255;
+  border-radius: 20px;
+  background: #0d1822e6;
+  font-size: 1.05rem;
+  text-align: center;
+  text-wrap: balance;
+  pointer-events: none;
+}
+
+.guide { display: grid; gap: 8px; margin-block: 0; padding: 14px 0 0; border-top: 1px solid #ffffff14 }
+.guide li { display: flex; align-items: center; gap: 12px; margin: 0; color: var(--muted-foreground) }
+.guide b { color: var(--foreground) }
+.guide canvas { flex: none; width: 46px; height: 46px }
+
+h2 { outline: none }
+h3 { margin-bottom: -8px; color: var(--foam); font-size: 1rem }
+.rules { display: grid; gap: 4px; padding-left: 1.2em }
+
+@media (max-width: 800px) {
+  .coach { top: 4px; padding: 4px 12px; font-size: 0.85rem }
+}

@@ -1,0 +1,88 @@
+// What the page says to teach the game: a coach for the first moves, a key, and the full rules.
+import browser
+import widgets/dialog
+import widgets/shortcuts
+import ./art/point { Point }
+import ./art/shapes { fresh_pen }
+import ./art/shrimp_art { draw_shrimp }
+import ./art/stones { draw_loose_stone }
+import ./keyboard
+import ./rules/game { last_tide }
+import ./rules/stone { Shape, Stone }
+import ./rules/tide { crevice_tides, neck_tides }
+import ./session
+
+pub view Coach() {
+  if session.game.tides() > 2 { return }
+  <p class="coach">
+    match session.game.tides() {
+      0 => "Keep all three crusts alive for {last_tide} tides. Lay a stone on any + to bring the first."
+      1 => "As you aim, arrows show where the crusts will grow, and blue rings show new shrimp."
+      else => "A survivor in a crevice can start a new spiral, and spirals bring shrimp."
+    }
+  </p>
+}
+
+pub view FieldGuide() {
+  <ul class="guide" aria-label="Field guide">
+    <li>
+      <canvas aria-hidden="true" on.mount={draw_portrait(element)}></canvas>
+      <span>
+        <b>"Shrimp"</b>" settle where all three colors meet. Each scores a point at every tide."
+      </span>
+    </li>
+    <li>
+      <Specimen stone={Stone("o......", crust: :coral)}/>
+      <span>
+        <b>"Crevices"</b>
+        " shelter survivors. It takes {crevice_tides} tides in a row to smother one."
+      </span>
+    </li>
+    <li>
+      <Specimen stone={Stone(Shape.neck.pattern, crust: :sponge)}/>
+      <span>
+        <b>"Ridges"</b>" stop all growth. A neck one patch wide slows an invasion to half speed."
+      </span>
+    </li>
+  </ul>
+}
+
+view Specimen(stone: Stone) {
+  <canvas aria-hidden="true" on.mount={draw_loose_stone(element, stone)}></canvas>
+}
+
+fn draw_portrait(canvas: HTMLCanvasElement) {
+  draw_shrimp(fresh_pen(canvas, Point(100.0, 100.0), 2.3), Point {}, 1.0, 0.0)
+}
+
+pub view HowToPlay(on.close) {
+  <dialog.Dialog aria-label="How to play" on.close={on.close()}>
+    <h2 tabindex="-1" autofocus>"How to play"</h2>
+    <p>
+      "Pick a stone, turn it, and lay it beside another. Each stone brings one tide. "
+      "Lay {last_tide} without losing a crust, and draw in all the shrimp that you can."
+    </p>
+    <h3>"In a tide, every patch changes at once"</h3>
+    <ul class="rules">
+      <li>"Sponge smothers coral, coral smothers sea mat, and sea mat smothers sponge."</li>
+      <li>
+        "A patch falls at once if its rival touches it on two sides or more. From just one side, as in a neck, it takes {neck_tides} tides."
+      </li>
+      <li>
+        "A crevice falls after {crevice_tides} tides in a row, which its ring counts down. It recovers if its rival is driven off."
+      </li>
+      <li>
+        "Bare rock goes to a crust that touches it. If two do, the winner gets it, and if all three do, it stays bare."
+      </li>
+    </ul>
+    <h3>"Controls"</h3>
+    <p>
+      "Click or press Enter to lay a stone, and right-click to turn it. On a touch screen, tap once to aim and again to lay."
+    </p>
+    <details>
+      <summary>"All the keys"</summary>
+      <shortcuts.Sheet commands={keyboard.commands}/>
+    </details>
+    <footer><button class="primary" on.click={on.close()}>"Back to the pool"</button></footer>
+  </dialog.Dialog>
+}

@@ -1,0 +1,21 @@
+import test_tabs { css }
+import ./player { open_pool, play, text_of }
+import ./rules/samples { winning }
+
+with test_tabs
+
+test "the coach gives the goal, and leaves after three stones" {
+  tab = open_pool()
+  expect text_of(tab, ".coach").starts_with("Keep all three crusts alive for 24 tides.")
+  play(tab, winning(3).moves)
+  expect tab.count(css(".coach")) == 0
+}
+
+test "keys don't reach the game while the rules are open" {
+  tab = open_pool(record: winning(2))
+  tab.click("How to play")
+  expect tab.is_visible("Back to the pool")
+  tab.press("u")
+  tab.press("escape")
+  expect not tab.is_visible("Back to the pool") and text_of(tab, "#tide") == "2 of 24"
+}
