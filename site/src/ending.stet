@@ -2,6 +2,7 @@
 import icons { Icon }
 import ./rules/game { last_tide }
 import ./session
+import ./time_lapse
 import ./wording { names_of }
 
 // The scores at which a pool that has lived earns each of its stars.
@@ -24,6 +25,9 @@ pub view Ending() {
     <ShrimpChart/>
     <div class="buttons">
       <button class="primary" on.click={session.start_again()}>"Try again"</button>
+      <button on.click={time_lapse.toggle()}>
+        if time_lapse.is_playing { "Stop watching" } else { "Watch it grow" }
+      </button>
       <button on.click={session.undo()}><Icon name={icons.undo_2}/>"Undo"</button>
     </div>
   </section>

@@ -8,6 +8,7 @@ import ./help { Coach }
 import ./rules/basin { open_sites }
 import ./rules/hex { Hex }
 import ./session
+import ./time_lapse
 
 live guides = Guides {
   open_sites: if session.game.is_over() { [] } else { open_sites(session.game.pool) },
@@ -27,7 +28,7 @@ fn animate(canvas: HTMLCanvasElement) {
     while painter.size == size_in_pixels(canvas) {
       now = await Window.next_frame()
       is_calm = Window.matches_media("(prefers-reduced-motion: reduce)")
-      painter.paint(session.game, @guides, if is_calm { none } else { some(now / 1000.0) })
+      painter.paint(time_lapse.shown, @guides, if is_calm { none } else { some(now / 1000.0) })
     }
   }
 }
