@@ -29,10 +29,11 @@ test "no key plays on once the game is over" {
   expect text_of(tab, "#tide") == "10 of 24"
 }
 
-test "a hint aims a stone that helps, and stays while the mouse leaves the pool" {
+test "a hint aims a stone that helps, and comes back after the mouse has crossed the pool" {
   tab = open_pool(record: losing(6))
   expect text_of(tab, ".outlook p") == "Sea mat would die out in 4 tides!"
   tab.click("Hint")
+  aim_at(tab, Hex(3, -1))
   aim_at(tab, Hex(4, -1))
   expect text_of(tab, "#tide, .outlook p") == "6 of 24 | All three would live to tide 10."
   tab.click("Lay stone")

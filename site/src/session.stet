@@ -20,12 +20,13 @@ live best_scores = storage.slot("best", Map<Shore, Int>())
 pub var slot: Slot = 0
 pub var turns: [Turns; hand_size] = [0; hand_size]
 
-// A mouse aims only while it hovers. An aim that's held stays until it's moved or used.
-type Aim { site: Hex, is_held: Bool }
-var aim: Aim? = none
+// A mouse aims only while it hovers. A tap, a key or a hint holds a site, and the aim comes back to
+// that when the mouse moves on.
+var hovered: Hex? = none
+var held: Hex? = none
 
-pub live planned_move = plan()
-pub live can_confirm = @planned_move is not none and @aim?.is_held == true
+pub live planned_move = move_to(@hovered) else move_to(@held)
+pub live can_confirm = move_to(@held) is not none
 
 pub live idle_forecast = Forecast(@game, none)
 pub live forecast = Forecast(@game, @planned_move)
@@ -36,26 +37,23 @@ fn todays_seed() -> Int {
   today.day_number()
 }
 
-fn plan() -> Move? {
-  site = try @aim?.site
+fn move_to(aim: Hex?) -> Move? {
+  site = try aim
   if not @game.allows(site) { return none }
   Move { slot: @slot, turns: @turns[@slot], site }
 }
 
-pub fn hover(site: Hex?) {
-  if site is some(open) and @game.allows(open) {
-    @aim = Aim { site: open, is_held: false }
-  } else if not @can_confirm {
-    @aim = none
-  }
-}
+pub fn hover(site: Hex?) { @hovered = site }
 
 // A finger can't hover, so its first tap aims and its second lays the stone.
 pub fn press(site: Hex?) {
   if site == @planned_move?.site { lay() } else { hold(site) }
 }
 
-pub fn hold(site: Hex?) { @aim = site.map(it => Aim { site: it, is_held: true }) }
+pub fn hold(site: Hex?) {
+  @held = site
+  @hovered = none
+}
 
 pub fn show_hint() {
   move = suggest(@game) else return
@@ -75,7 +73,7 @@ pub fn lay() {
   move = @planned_move else return
   save_moves(@record.moves[..@game.tides()] + [move])
   @turns[move.slot] = 0
-  @aim = none
+  hold(none)
   if @game.is_won() { keep_best(@record.shore, @game.score()) }
 }
 
@@ -86,7 +84,7 @@ pub fn undo() {
   save_moves(played[..played.size - 1])
   @slot = move.slot
   @turns[move.slot] = move.turns
-  @aim = none
+  hold(none)
 }
 
 pub fn start(shore: Shore, uses_todays_stones: Bool) {
@@ -111,5 +109,5 @@ fn save_moves(moves: [Move]) { @saved.set(Record { ..@record, moves }) }
 fn put_down() {
   @slot = 0
   @turns = [0; hand_size]
-  @aim = none
+  hold(none)
 }
