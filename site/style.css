@@ -13,20 +13,29 @@ body, main { background: var(--night) }
 main { display: grid; grid-template: 100dvh / minmax(0, 1fr) 380px }
 h1 { margin: 0; font-size: 1.75rem; font-weight: 500 }
 h1 em { color: var(--foam) }
-h2 { margin: 0; font-size: 1.1rem; font-weight: 500 }
+h2 { margin: 0; font: 500 1.2rem/1.3 var(--font-heading) }
 h2 small { color: var(--muted-foreground); font: 0.85rem var(--font-sans); letter-spacing: 0 }
 
 .panel {
   display: flex;
   flex-direction: column;
   gap: 16px;
-  padding: 18px 22px 12px;
+  padding: 18px 22px 0;
   overflow-y: auto;
   border-left: 1px solid #ffffff14;
 }
 
 .panel > header { display: grid; gap: 10px }
-.panel > footer { display: flex; justify-content: space-between; margin-top: auto }
+
+.panel > footer {
+  position: sticky;
+  bottom: 0;
+  display: flex;
+  justify-content: space-between;
+  margin-top: auto;
+  padding-block: 8px;
+  background: var(--night);
+}
 
 dialog { background: var(--night) }
 dialog h2 { margin-bottom: 14px; font-size: 1.5rem }
@@ -38,5 +47,7 @@ dialog h2 { margin-bottom: 14px; font-size: 1.5rem }
   .stage { height: min(103vw, 90dvh) }
   .panel { display: contents }
   .panel > * { margin-inline: 14px }
+  hgroup { display: flex; flex-flow: row wrap; align-items: baseline; justify-content: space-between }
+  .panel > footer { position: static }
   .panel > header { order: -1; gap: 4px }
 }

@@ -12,6 +12,7 @@
   text-wrap: balance;
   pointer-events: none;
 }
+.coach.alarm { border-color: #ff9d94; background: #4a1620ee }
 
 .guide { display: grid; gap: 8px; margin-block: 0; padding: 14px 0 0; border-top: 1px solid #ffffff14 }
 .guide li { display: flex; align-items: center; gap: 12px; margin: 0; color: var(--muted-foreground) }
@@ -19,7 +20,7 @@
 .guide canvas { flex: none; width: 46px; height: 46px }
 
 h2 { outline: none }
-h3 { margin-bottom: -8px; color: var(--foam); font-size: 1rem }
+h3 { margin-bottom: 4px; color: var(--foam); font-size: 1rem }
 .rules { display: grid; gap: 4px; padding-left: 1.2em }
 
 @media (max-width: 800px) {

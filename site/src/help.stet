@@ -11,16 +11,21 @@ import ./rules/game { last_tide }
 import ./rules/stone { Shape, Stone }
 import ./rules/tide { crevice_tides, neck_tides }
 import ./session
+import ./wording { warning_for }
 
+const first_tips: List<Text> = [
+  "Keep all three crusts alive for {last_tide} tides. Lay a stone on any + to bring the first.",
+  "As you aim, arrows show where the crusts will grow, and blue rings show new shrimp.",
+  "A survivor in a crevice can start a new spiral, and spirals bring shrimp.",
+]
+
+// The outlook has the same warning, but on a phone that can be out of sight.
 pub view Coach() {
-  if session.game.tides() > 2 { return }
-  <p class="coach">
-    match session.game.tides() {
-      0 => "Keep all three crusts alive for {last_tide} tides. Lay a stone on any + to bring the first."
-      1 => "As you aim, arrows show where the crusts will grow, and blue rings show new shrimp."
-      else => "A survivor in a crevice can start a new spiral, and spirals bring shrimp."
-    }
-  </p>
+  if warning_for(session.forecast) is some(warning) {
+    <p class="coach alarm" aria-hidden="true">{warning}</p>
+  } else if first_tips.get(session.game.tides()) is some(tip) {
+    <p class="coach">{tip}</p>
+  }
 }
 
 pub view FieldGuide() {

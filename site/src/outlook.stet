@@ -1,10 +1,10 @@
 // The forecast in numbers, and a warning if a crust is about to die out.
 import ./session
-import ./wording { names_of }
+import ./wording { warning_for }
 
 pub view Outlook() {
   live coming = session.forecast.shrimp_by_tide
-  live doomed = session.forecast.doomed
+  live warning = warning_for(session.forecast)
 
   <section class="outlook">
     <h2>
@@ -27,12 +27,8 @@ pub view Outlook() {
         </li>
       }
     </ol>
-    <p role="status" class.loss={not @doomed.is_empty()}>
-      if @doomed.is_empty() {
-        "All three would live to tide {session.game.tides() + @coming.size}."
-      } else {
-        "{names_of(@doomed)} would die out in {@coming.size.with_noun("tide", "tides")}!"
-      }
+    <p role="status" class.loss={@warning is not none}>
+      {@warning else "All three would live to tide {session.game.tides() + @coming.size}."}
     </p>
   </section>
 }

@@ -10,4 +10,4 @@
 }
 
 #pool.aiming { cursor: pointer }
-.confirm { position: absolute; right: 12px; bottom: 12px }
+.confirm { position: absolute; right: 6px; bottom: 6px }

@@ -1,3 +1,4 @@
+import ./rules/forecast { Forecast }
 import ./rules/species { Species }
 
 // Such as "Sponge and sea mat", to begin a sentence.
@@ -12,3 +13,9 @@ pub fn names_of(several: [Species]) -> Text {
 
 expect names_of([:sea_mat]) == "Sea mat"
 expect names_of([:sponge, :sea_mat]) == "Sponge and sea mat"
+
+pub fn warning_for(forecast: Forecast) -> Text? {
+  if forecast.doomed.is_empty() { return none }
+  tides = forecast.shrimp_by_tide.size.with_noun("tide", "tides")
+  "{names_of(forecast.doomed)} would die out in {tides}!"
+}

@@ -57,13 +57,14 @@ pub fn Painter.paint(edit self, game: Game, guides: Guides, clock: F64?) {
   for site in guides.open_sites { draw_open_site(@pen, site) }
 
   if @surge is some(move) and 0.0 <= time - move.began < surge_ends {
-    @paint_surge(move, time)
+    @paint_growth(move, time - move.began)
+    draw_preview(@pen, guides, time)
+    draw_settling_shrimp(@pen, @previous.shrimp, @current.shrimp, time - move.began, time)
   } else {
     stamp(@pen, @current.layer)
+    draw_preview(@pen, guides, time)
     for corner in @current.shrimp { draw_shrimp(@pen, corner_point(corner), 1.0, time) }
   }
-
-  draw_preview(@pen, guides, time)
 }
 
 fn Painter.change_to(edit self, game: Game, clock: F64?) {
@@ -79,8 +80,7 @@ fn surge_between(before: Pool, game: Game, clock: F64?) -> Surge? {
   Surge { site, stone, starts: crossings(advances(before, game.pool)), began: try clock }
 }
 
-fn Painter.paint_surge(self, move: Surge, time: F64) {
-  age = time - move.began
+fn Painter.paint_growth(self, move: Surge, age: F64) {
   draw_splash(@pen, site_middle(move.site), age)
   draw_slab_side(@pen, move.site)
   stamp(@pen, @previous.layer)
@@ -93,7 +93,6 @@ fn Painter.paint_surge(self, move: Surge, time: F64) {
 
   // Whatever else has changed, such as a crevice's ring, fades in at the end.
   stamp(@pen, @current.layer, opacity: ease(age, growth_ends - 0.25, growth_ends))
-  draw_settling_shrimp(@pen, @previous.shrimp, @current.shrimp, age, time)
 }
 
 fn still_of(pool: Pool, layer: Pen) -> Still {
