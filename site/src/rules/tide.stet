@@ -15,6 +15,9 @@ pub fn after_tide(pool: Pool) -> Pool {
 
   claim every place: Hex { changes_fairly(pool, result, place) }
   claim every place, patch in pool.patches { respects_ground(patch, result.patches[place]) }
+  claim every place, patch in pool.patches {
+    siege_goes_on(pool, place, patch, result.patches[place])
+  }
 
   var patches = Map<Hex, Patch>()
   for place, patch in pool.patches { patches[place] = grown(patch, crusts_around(pool, place)) }
@@ -72,6 +75,18 @@ spec fn respects_ground(before: Patch, after: Patch) -> Bool {
   is_sheltered = before.ground == :crevice and before.crust is not none and before.siege < 4
   after.ground == before.ground
     and (if before.ground == :ridge or is_sheltered { after.crust == before.crust })
+}
+
+// A crust that its rival touches either falls or is one tide nearer to falling. Any other recovers.
+spec fn siege_goes_on(pool: Pool, place: Hex, before: Patch, after: Patch) -> Bool {
+  if before.ground == :ridge { return true }
+  holder = before.crust else return after.siege == 0
+  if not is_touched_by(pool, place, holder.rival()) { return after.siege == 0 }
+  if after.crust == holder {
+    after.siege == before.siege + 1 and after.siege < 5
+  } else {
+    after.siege == 0
+  }
 }
 
 // Two pools are `==` if they have the same patches, in whatever order those were added.
