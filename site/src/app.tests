@@ -1,6 +1,11 @@
 import test_tabs { css, wait }
-import ./player { aim_at, click_site, look_at, look_at_stone, open_pool, tap_site, text_of }
+import ./art/layout { patch_middle }
+import ./art/point { Point }
+import ./player {
+  aim_at, click_site, look_at, look_at_point, look_at_stone, open_pool, tap_site, text_of,
+}
 import ./rules/hex { Hex }
+import ./rules/samples { winning }
 
 with test_tabs
 
@@ -96,4 +101,31 @@ test "a tide takes a moment to grow, unless the player has asked for less motion
   expect look_at(tab, Hex(-2, 0)) == (if is_calm { "s" } else { "#" })
   wait(1s)
   expect look_at(tab, Hex(-2, 0)) == "s"
+}
+
+test "a crevice that has been besieged for three tides has two pieces left in its ring" {
+  tab = open_pool(record: winning(5))
+  wait(1s)
+  pieces = List.filled_by(5, i => {
+    offset = Point.polar((F64(i) * 72.0 - 54.0).to_radians(), 18.0)
+    look_at_point(tab, patch_middle(Hex(3, -1)) + offset)
+  })
+
+  expect pieces.join("") == "###cc"
+}
+
+test "the stone in the hand is drawn as it's turned" {
+  tab = open_pool()
+  tab.click("Neck")
+  picture = css(".stones [aria-pressed=true] canvas")
+
+  // The patch at the top is a pale face, until a dark ridge turns into its place.
+  expect tab.color_at(picture, 43.0, 16.0).r > 120
+  tab.click("Turn")
+  expect tab.color_at(picture, 43.0, 16.0).r < 120
+}
+
+test "random use doesn't break the page" {
+  set_time_limit(120s)
+  open_pool(record: winning(each(0, 23, 24))).run_random_steps(40)
 }

@@ -1,8 +1,9 @@
-import test_tabs { css }
+import test_tabs { css, wait }
 import ./art/layout { corner_point }
 import ./art/point { Point }
 import ./player { click_site, color_at, look_at, open_pool, play, text_of }
-import ./rules/basin { sites }
+import ./rules/basin { open_sites, sites }
+import ./rules/game { Move }
 import ./rules/hex { Hex }
 import ./rules/samples { losing, winning }
 import ./rules/shrimp { Corner }
@@ -29,7 +30,7 @@ test "a whole game ends with its score, its stars and its chart" {
 test "a full pool is drawn patch for patch" {
   set_time_limit(120s)
   tab = open_pool(record: winning(24))
-  test_tabs.wait(1s)
+  wait(1s)
   stones = sites.map(site => places_under(site).map(place => look_at(tab, place)).join(""))
   expected = """
     ~~~~~~~ ~~~~~~~ ~~~~~~~ ~~~~~~~
@@ -46,7 +47,7 @@ test "a full pool is drawn patch for patch" {
 test "shrimp are drawn at the corners where three colors meet, and at no others nearby" {
   set_time_limit(120s)
   tab = open_pool(record: winning(24))
-  test_tabs.wait(1s)
+  wait(1s)
   var seen = List<(Int, Int, Bool)>()
   for q in -4..=0 {
     for r in -1..=2 {
@@ -84,4 +85,14 @@ test "a lower score doesn't replace the best one" {
   tab.store(:local, "best", `[["cradle",95]]`)
   play(tab, winning(24).moves[23..])
   expect text_of(tab, "#score") == "80" and text_of(tab, "#shore") == "The Cradle · best 95"
+}
+
+test "a middling score earns two stars" {
+  var record = winning(12)
+  while record.moves.size < 24 {
+    record.moves.push(Move { slot: 0, turns: 0, site: open_sites(record.replay().pool)[0] })
+  }
+
+  tab = open_pool(record: record)
+  expect text_of(tab, "#score, .ending p") == "62 | ★★☆ Score 80 for the next star."
 }

@@ -1,8 +1,10 @@
 import test_tabs { wait }
-import ./art/layout { patch_middle }
-import ./player { aim_at, look_at_point, open_pool, play, text_of }
+import ./art/layout { corner_point, patch_middle }
+import ./art/point { Point }
+import ./player { aim_at, click_site, color_at, look_at_point, open_pool, play, text_of }
 import ./rules/hex { Hex }
 import ./rules/samples { losing, winning }
+import ./rules/shrimp { Corner }
 
 with test_tabs
 
@@ -32,4 +34,22 @@ test "the outlook compares the aimed stone with the pool as it stands, and comes
   expect text_of(tab, ".outlook p") == "All three would live to tide 10."
   play(tab, winning(7).moves[6..])
   expect text_of(tab, ".scoreboard dd") == "26 | 11 | 7 of 24"
+}
+
+test "aiming puts a blue ring where a new shrimp would settle" {
+  tab = open_pool(record: winning(2))
+  corner = corner_point(Corner { place: Hex(-1, 2), is_right: true })
+  wait(1s)
+  expect color_at(tab, corner + Point(0.0, 12.0)).b < 170
+  aim_at(tab, Hex(1, 1))
+  wait(1s)
+  expect color_at(tab, corner + Point(0.0, 12.0)).b >= 170
+}
+
+test "the outlook shows a stone that would cost shrimp" {
+  tab = open_pool()
+  laid = [Hex(2, -1), Hex(1, -1), Hex(2, -2), Hex(3, -2), Hex(2, -3), Hex(1, 1)]
+  for site in laid { click_site(tab, site) }
+  aim_at(tab, Hex(1, -2))
+  expect text_of(tab, ".outlook b") == "6 | 6 | 4 +1 | 1 −1"
 }
