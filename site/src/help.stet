@@ -82,7 +82,8 @@ pub view HowToPlay(on.close) {
     </ul>
     <h3>"Controls"</h3>
     <p>
-      "Click or press Enter to lay a stone, and right-click to turn it. On a touch screen, tap once to aim and again to lay."
+      "Click to lay a stone, and right-click to turn it. Or aim with the arrow keys, and press Enter. "
+      "On a touch screen, tap once to aim and again to lay."
     </p>
     <details>
       <summary>"All the keys"</summary>

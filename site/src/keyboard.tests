@@ -1,5 +1,5 @@
 import random
-import test_tabs
+import test_tabs { css }
 import ./player { aim_at, look_at_stone, open_pool, text_of }
 import ./rules/game { Game, Move }
 import ./rules/samples { losing }
@@ -21,6 +21,8 @@ test "Enter on a button presses it, and doesn't lay the stone" {
   tab.press("left")
   tab.press_in("Turn", "enter")
   expect text_of(tab, "#tide") == "0 of 24" and tab.is_visible("Lay stone")
+  tab.press_in(css("#pool"), "space")
+  expect text_of(tab, "#tide") == "1 of 24"
 }
 
 test "no key plays on once the game is over" {

@@ -46,15 +46,16 @@ pub view Stage() {
     <canvas
       id="pool"
       class.aiming={session.planned_move is not none}
-      role="application"
+      role="button"
       tabindex="0"
-      aria-label="The pool"
+      aria-label="The pool. Aim with the arrow keys, and press to lay the stone."
       on.mount={await animate(element)}
       on.pointerdown={follow(event)}
       on.pointermove={follow(event)}
       on.pointerleave={session.hover(none)}
       on.click={session.press(site_under(event))}
       on.keydown.enter={session.lay()}
+      on.keydown.space.prevent={session.lay()}
       on.contextmenu.prevent={session.turn(1)}
     ></canvas>
     <Coach/>
