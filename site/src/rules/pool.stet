@@ -5,7 +5,7 @@ import ./species { Species }
 pub type Ground = face | crevice | ridge
 
 // `siege` counts the tides in a row for which this crust has held out against its rival.
-pub data Patch { ground: Ground, crust: Species? = none, siege: Int = 0 }
+pub data Patch { ground: Ground, crust: Species? = none, siege: Size = 0 }
 
 // A pool knows where its patches are, but not when they came.
 pub data Pool { patches: Map<Hex, Patch> = Map() }

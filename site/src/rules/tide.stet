@@ -52,6 +52,11 @@ fn settler(around: [Species?]) -> Species? {
 }
 
 fn crusts_around(pool: Pool, place: Hex) -> List<Species?> {
+  claim every species: Species { result.has(species) == is_touched_by(pool, place, species) }
+  claim every species: Species {
+    (result.count(crust => crust == species) >= 2) == is_touched_twice_by(pool, place, species)
+  }
+
   place.neighbors().map(neighbor => pool.crust_at(neighbor))
 }
 
@@ -87,6 +92,40 @@ spec fn siege_goes_on(pool: Pool, place: Hex, before: Patch, after: Patch) -> Bo
   } else {
     after.siege == 0
   }
+}
+
+// A face falls at once if its rival touches it on two sides or more, and at the second tide in a
+// row if on just one.
+pub proof fn a_face_falls_on_time(pool: Pool, place: Hex, patch: Patch, holder: Species) {
+  require pool.patches.get(place) == patch and has_neighbors(place)
+  require patch.ground == :face and patch.crust == holder
+
+  spec rival = holder.rival()
+  spec is_worn_down = is_touched_by(pool, place, rival) and patch.siege >= 1
+  claim (after_tide(pool).crust_at(place) == rival)
+    == (is_touched_twice_by(pool, place, rival) or is_worn_down)
+}
+
+spec fn is_touched_twice_by(pool: Pool, place: Hex, species: Species) -> Bool {
+  any one: Hex {
+    touches(place, one) and pool.crust_at(one) == species and any other: Hex {
+      other != one and touches(place, other) and pool.crust_at(other) == species
+    }
+  }
+}
+
+// Bare rock goes to the crust that touches it and beats every other that does. So with all three,
+// or none, it stays bare.
+pub proof fn bare_rock_goes_to_the_winner(pool: Pool, place: Hex, patch: Patch, species: Species) {
+  require pool.patches.get(place) == patch and has_neighbors(place)
+  require patch.ground != :ridge and patch.crust is none
+
+  spec beats_the_rest = every other: Species {
+    other == species or beats(species, other) or not is_touched_by(pool, place, other)
+  }
+
+  claim (after_tide(pool).crust_at(place) == species)
+    == (is_touched_by(pool, place, species) and beats_the_rest)
 }
 
 // Two pools are `==` if they have the same patches, in whatever order those were added.

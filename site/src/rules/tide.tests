@@ -12,6 +12,18 @@ test "sponge smothers coral, coral smothers sea mat, and sea mat smothers sponge
   expect after(1, "msm") == "mmm"
 }
 
+test "a face falls at once to two attackers or more, on whichever sides they are" {
+  sides = each(0..64)
+  var pool = pool_from("c"), attackers = 0
+  for side, place in Hex(0, 0).neighbors() {
+    is_attacked = (sides >> side) % 2 == 1
+    pool.patches[place] = Patch { ground: :face, crust: if is_attacked { :sponge } else { :coral } }
+    if is_attacked { attackers += 1 }
+  }
+
+  expect (after_tide(pool).crust_at(Hex(0, 0)) == Species.sponge) == (attackers >= 2)
+}
+
 test "a broad front takes a row at each tide" {
   expect after(1, "ssss/ccc/cc/c") == "ssss/sss/cc/c"
   expect after(3, "ssss/ccc/cc/c") == "ssss/sss/ss/s"
