@@ -24,6 +24,12 @@ pub data Stone { patches: [Patch; 7] }
 pub fn Stone.new(pattern: Str, turns: Turns = 0, crust: Species? = none) -> Stone {
   claim if crust is none { result.is_bare() }
 
+  // A turn leaves the middle, and moves each patch of the rim one place on.
+  claim result.patches[0].ground == ground_for(pattern[0])
+  claim every side in 0..6 {
+    result.patches[1 + (side + turns) % 6].ground == ground_for(pattern[1 + side])
+  }
+
   var patches = [Patch { ground: :ridge }; 7]
   for i in 0..7 {
     ground = ground_for(pattern[if i == 0 { 0 } else { 1 + (i - 1 - turns).floor_mod(6) }])
@@ -45,7 +51,19 @@ table ground_for(letter: u8) -> Ground {
 
 // Where a stone's patches go if it's laid at this site, in the order of its pattern.
 pub fn places_under(site: Hex) -> [Hex; 7] {
+  claim every place: Hex { result.has(place) == is_under(place, site) }
+
   middle = Hex(2 * site.q - site.r, site.q + 3 * site.r)
   rim = middle.neighbors()
   [middle, rim[0], rim[1], rim[2], rim[3], rim[4], rim[5]]
+}
+
+// A stone covers the patch at the middle of its site, and those that touch that one.
+pub spec fn is_under(place: Hex, site: Hex) -> Bool {
+  (q, r) = (place.q - (2 * site.q - site.r), place.r - (site.q + 3 * site.r))
+  -1 <= q <= 1 and -1 <= r <= 1 and -1 <= q + r <= 1
+}
+
+pub proof fn stones_never_overlap(one: Hex, other: Hex, place: Hex) {
+  claim if is_under(place, one) and is_under(place, other) { one == other }
 }
