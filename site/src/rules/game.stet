@@ -6,6 +6,7 @@ import ./hex { Hex }
 import ./pool { Pool }
 import ./shore { Shore }
 import ./shrimp { shrimp_in }
+import ./species { Species }
 import ./stone { Shape, Stone, Turns }
 import ./tide { after_tide, changes_fairly }
 
@@ -23,9 +24,13 @@ pub type Game {
   pub readonly last_laid: (Hex, Stone)? = none,
   bag: List<Shape>,
 }
+  // No game goes past its 24th tide, or runs out of stones before it.
+  claim @shrimp_by_tide.size <= 24 <= @bag.size
 
 // The seed decides the order of the stones. Nothing else in the game is left to chance.
 pub fn Game.new(shore: Shore, seed: Int) -> Game {
+  claim result.pool == shore.first_pool() and result.shrimp_by_tide.is_empty()
+
   shapes = shuffled_shapes(seed)
   Game {
     pool: shore.first_pool(),
@@ -44,11 +49,35 @@ fn shuffled_shapes(seed: Int) -> List<Shape> {
 pub fn Game.tides(self) -> Int { @shrimp_by_tide.size }
 
 // Each shrimp is worth a point at every tide that it's there for.
-pub fn Game.score(self) -> Int { @shrimp_by_tide.sum() }
+pub fn Game.score(self) -> Int {
+  claim result == @shrimp_by_tide.sum()
 
-pub fn Game.is_lost(self) -> Bool { not @pool.missing_species().is_empty() }
-pub fn Game.is_over(self) -> Bool { @is_lost() or @tides() >= last_tide }
-pub fn Game.is_won(self) -> Bool { @is_over() and not @is_lost() }
+  @shrimp_by_tide.sum()
+}
+
+spec fn Game.all_three_live(self) -> Bool {
+  every species: Species {
+    any _, patch in @pool.patches { patch.crust == species }
+  }
+}
+
+pub fn Game.is_lost(self) -> Bool {
+  claim result == not @all_three_live()
+
+  not @pool.missing_species().is_empty()
+}
+
+pub fn Game.is_over(self) -> Bool {
+  claim result == (@shrimp_by_tide.size == 24 or not @all_three_live())
+
+  @is_lost() or @tides() >= last_tide
+}
+
+pub fn Game.is_won(self) -> Bool {
+  claim result == (@shrimp_by_tide.size == 24 and @all_three_live())
+
+  @is_over() and not @is_lost()
+}
 
 pub fn Game.allows(self, site: Hex) -> Bool { not @is_over() and is_open(@pool, site) }
 
@@ -62,6 +91,7 @@ pub fn Game.pool_with(self, move: Move) -> Pool { with_stone(@pool, move.site, @
 // Lays a stone and brings one tide. Returns false if the move isn't allowed.
 pub fn Game.play(edit self, move: Move) -> Bool {
   claim result == old @allows(move.site)
+  claim result == (not old @is_over() and is_open(old @pool, move.site))
   claim if not result { identical(self, old self) }
   claim if result { @pool == after_tide(old @pool_with(move)) }
   claim if result {
@@ -69,6 +99,13 @@ pub fn Game.play(edit self, move: Move) -> Bool {
   }
 
   claim every place: Hex { changes_fairly(old @pool, @pool, place) }
+
+  // The stone that's played is replaced by the next from the bag, and the other two stay.
+  claim if result { @hand[move.slot] == old @bag[@tides()] and @bag == old @bag }
+  claim every slot in 0..hand_size { slot == move.slot or @hand[slot] == (old @hand)[slot] }
+
+  // No move ever takes away rock, or puts other rock in its place.
+  claim every place, patch in old @pool.patches { @pool.patches.get(place)?.ground == patch.ground }
 
   if not @allows(move.site) { return false }
   @pool = after_tide(@pool_with(move))
