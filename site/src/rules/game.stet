@@ -29,7 +29,7 @@ pub type Game {
 
 // The seed decides the order of the stones. Nothing else in the game is left to chance.
 pub fn Game.new(shore: Shore, seed: Int) -> Game {
-  claim result.pool == shore.first_pool() and result.shrimp_by_tide.is_empty()
+  claim result.pool == shore.first_pool() and result.tides() == 0 and result.score() == 0
 
   shapes = shuffled_shapes(seed)
   Game {
@@ -49,11 +49,7 @@ fn shuffled_shapes(seed: Int) -> List<Shape> {
 pub fn Game.tides(self) -> Int { @shrimp_by_tide.size }
 
 // Each shrimp is worth a point at every tide that it's there for.
-pub fn Game.score(self) -> Int {
-  claim result == @shrimp_by_tide.sum()
-
-  @shrimp_by_tide.sum()
-}
+pub fn Game.score(self) -> Int { @shrimp_by_tide.sum() }
 
 spec fn Game.all_three_live(self) -> Bool {
   every species: Species {
@@ -98,6 +94,7 @@ pub fn Game.play(edit self, move: Move) -> Bool {
     @shrimp_by_tide == old @shrimp_by_tide + [shrimp_in(@pool).size]
   }
 
+  claim if result { @score() == old @score() + shrimp_in(@pool).size }
   claim every place: Hex { changes_fairly(old @pool, @pool, place) }
 
   // The stone that's played is replaced by the next from the bag, and the other two stay.
