@@ -1,6 +1,6 @@
 import test_tabs
 import ./player { click_site, look_at_stone, open_pool, open_with_saved, play, tap_site, text_of }
-import ./rules/samples { winning }
+import ./rules/samples { chase_39, cradle_79, first_moves, islands_40, winning }
 
 with test_tabs
 
@@ -22,6 +22,17 @@ test "a first game is still there after a reload" {
   before = tab.screen()
   tab.reload()
   expect text_of(tab, "#tide") == "1 of 24" and tab.screen() == before
+}
+
+test "a game in progress in any pool goes on to the same end" {
+  (whole, figures) = each(
+    (cradle_79, "79 | 42 of the patches | 42 of the patches | 25 of the patches"),
+    (islands_40, "40 | 57 of the patches | 45 of the patches | 47 of the patches"),
+    (chase_39, "39 | 56 of the patches | 30 of the patches | 51 of the patches"),
+  )
+  tab = open_pool(record: first_moves(whole, 22))
+  play(tab, whole.moves[22..])
+  expect text_of(tab, "#score, .cover") == figures
 }
 
 test "a move in another tab shows here, and drops the stone that was being aimed" {

@@ -1,7 +1,8 @@
-// Two whole games in the Cradle. What the tests expect of them was worked out by a separate
-// program.
+// Whole games. What the tests expect of the first two was worked out by a separate program, and of
+// the rest by model.tests.
 import ./game { Move, Record }
 import ./hex { Hex }
+import ./shore { Shore }
 
 // Each move is a slot, its turns and a site.
 const winning_moves = [
@@ -17,10 +18,43 @@ const losing_moves = [
   (2, 0, -3, 0), (0, 0, -3, 1), (0, 0, -2, -1), (1, 0, -2, 1),
 ]
 
-pub fn winning(tides: Int) -> Record { record_of(winning_moves[..tides]) }
-pub fn losing(tides: Int) -> Record { record_of(losing_moves[..tides]) }
+pub fn winning(tides: Int) -> Record { record_of(:cradle, 1, winning_moves[..tides]) }
+pub fn losing(tides: Int) -> Record { record_of(:cradle, 1, losing_moves[..tides]) }
 
-fn record_of(written: [(Int, Int, Int, Int)]) -> Record {
+// Games that are won, each named for its pool and its score.
+pub const islands_0 = record_of(:islands, 7, [
+  (2, 0, -1, 2), (0, 0, -2, 3), (0, 3, -1, 3), (1, 4, 0, -2), (2, 1, 1, 1), (2, 1, -1, 0),
+  (1, 3, 2, 1), (2, 5, 0, 2), (1, 4, -3, 3), (1, 2, 1, -2), (2, 5, 0, -3), (2, 0, -2, 2),
+  (0, 0, 1, -3), (0, 2, -2, 1), (0, 1, 0, 0), (0, 3, 2, -2), (0, 1, 1, 2), (2, 1, 3, -3),
+  (1, 2, 0, 3), (2, 4, 2, 0), (2, 1, -3, 2), (1, 4, 3, -1), (0, 0, -2, 0), (2, 3, -1, -2),
+])
+
+pub const chase_39 = record_of(:chase, 987_654_321, [
+  (0, 2, 1, -2), (1, 3, 2, -2), (2, 4, 0, 0), (1, 0, -2, 0), (1, 5, 0, -2), (1, 0, 3, -3),
+  (2, 5, 0, 1), (0, 0, 1, -3), (2, 2, 0, -3), (2, 4, -1, -2), (0, 2, 2, -3), (1, 4, -1, 2),
+  (2, 2, -1, 3), (0, 4, -2, 1), (0, 0, -3, 0), (1, 2, -2, 3), (1, 5, 1, 0), (1, 1, -1, -1),
+  (2, 5, 3, -2), (0, 5, -1, 1), (0, 0, -3, 2), (0, 1, -2, 2), (1, 4, 2, 0), (0, 5, 1, 1),
+])
+
+pub const islands_40 = record_of(:islands, 20878, [
+  (2, 1, -2, 2), (1, 4, 0, -2), (0, 1, -1, 0), (2, 0, -2, 1), (2, 5, -3, 3), (0, 4, 0, 0),
+  (2, 3, 2, -1), (1, 1, -3, 2), (0, 4, 1, -1), (2, 0, -2, 0), (0, 3, -1, -1), (1, 1, 3, -2),
+  (2, 5, -3, 0), (0, 0, 1, -2), (0, 1, -3, 1), (0, 0, -1, 2), (1, 1, 1, 1), (2, 5, -2, 3),
+  (0, 2, 2, 0), (2, 4, -1, -2), (1, 5, 3, -1), (0, 5, 1, -3), (1, 0, 1, 2), (1, 3, 3, 0),
+])
+
+pub const cradle_79 = record_of(:cradle, 20879, [
+  (0, 3, 1, 1), (2, 2, 2, 0), (1, 2, -1, 1), (2, 1, -1, 0), (1, 2, 1, -1), (0, 2, 0, -1),
+  (1, 5, 1, -2), (1, 2, -1, 2), (1, 4, 2, 1), (0, 3, -1, 3), (0, 1, 2, -3), (2, 4, -2, 3),
+  (1, 2, -1, -1), (2, 5, -3, 3), (1, 5, -3, 2), (1, 2, 3, -3), (1, 0, 0, 3), (1, 0, 1, 2),
+  (1, 1, 3, -2), (0, 3, -1, -2), (1, 1, 3, 0), (1, 5, -2, 0), (0, 1, -3, 0), (0, 2, 0, 2),
+])
+
+pub fn first_moves(record: Record, count: Int) -> Record {
+  Record { ..record, moves: record.moves[..count] }
+}
+
+fn record_of(shore: Shore, seed: Int, written: [(Int, Int, Int, Int)]) -> Record {
   moves = written.map(((slot, turns, q, r)) => Move { slot, turns, site: Hex(q, r) })
-  Record { shore: :cradle, seed: 1, moves }
+  Record { shore, seed, moves }
 }

@@ -1,0 +1,43 @@
+// A saved game is only its moves, so whatever changes one of these answers also changes the games
+// that people have in progress. They're written out, since the model shares the game's shuffler.
+import json
+import ./game { Game, Record }
+import ./samples { chase_39, cradle_79, first_moves, islands_0, islands_40 }
+import ./species { Species }
+
+fn covers(game: Game) -> List<Int> { Species.all.map(species => game.pool.cover(species)) }
+
+test "a save's text is read as the same pool, seed and moves" {
+  cradle = `{"shore":"cradle","seed":20879,"moves":[{"slot":0,"turns":3,"site":{"q":1,"r":1}}]}`
+  expect json.decode<Record>(cradle) == first_moves(cradle_79, 1)
+  islands = `{"shore":"islands","seed":20878,"moves":[{"slot":2,"turns":1,"site":{"q":-2,"r":2}}]}`
+  expect json.decode<Record>(islands) == first_moves(islands_40, 1)
+  chase = `{"shore":"chase","seed":987654321,"moves":[{"slot":0,"turns":2,"site":{"q":1,"r":-2}}]}`
+  expect json.decode<Record>(chase) == first_moves(chase_39, 1)
+}
+
+test "a game that was saved in the Cradle still plays out the same" {
+  game = cradle_79.replay()
+  expect game.shrimp_by_tide
+    == [1, 1, 3, 1, 4, 2, 4, 4, 5, 3, 5, 4, 6, 6, 4, 2, 2, 5, 3, 1, 3, 2, 3, 5]
+  expect game.is_won() and covers(game) == [42, 42, 25]
+}
+
+test "a game that was saved in Three Islands still plays out the same" {
+  game = islands_40.replay()
+  expect game.shrimp_by_tide
+    == [0, 0, 0, 0, 0, 0, 0, 0, 0, 1, 1, 2, 1, 5, 0, 1, 0, 4, 2, 4, 6, 5, 3, 5]
+  expect game.is_won() and covers(game) == [57, 45, 47]
+}
+
+test "a game that was saved in the Chase still plays out the same" {
+  game = chase_39.replay()
+  expect game.shrimp_by_tide
+    == [0, 0, 0, 0, 0, 0, 0, 0, 0, 0, 0, 0, 0, 2, 2, 2, 2, 2, 2, 4, 2, 8, 6, 7]
+  expect game.is_won() and covers(game) == [56, 30, 51]
+}
+
+test "a game that was won without a shrimp still is" {
+  game = islands_0.replay()
+  expect game.is_won() and game.score() == 0 and covers(game) == [75, 51, 6]
+}
