@@ -1,12 +1,10 @@
 // How the game went, once it's over.
 import icons { Icon }
 import ./rules/game { last_tide }
+import ./rules/rewards { next_star_score, stars_for }
 import ./session
 import ./time_lapse
 import ./wording { names_of }
-
-// The scores at which a pool that has lived earns each of its stars.
-const star_scores = [0, 40, 80]
 
 pub view Ending() {
   live missing = session.game.pool.missing_species()
@@ -16,7 +14,7 @@ pub view Ending() {
       if @missing.is_empty() { "All three lived!" } else { "{names_of(@missing)} died out" }
     </h2>
     if @missing.is_empty() {
-      <Stars score={session.game.score()}/>
+      <Stars/>
     } else {
       <p>
         "The circle broke at tide {session.game.tides()}. Undo a few stones, and give the weakest crust a crevice, or fresh rock to run to."
@@ -33,14 +31,14 @@ pub view Ending() {
   </section>
 }
 
-view Stars(score: Int) {
-  live earned = star_scores.count(needed => score >= needed)
+view Stars() {
+  live earned = stars_for(session.game)
 
   <p>
     <span class="stars" role="img" aria-label="{@earned} of 3 stars">
       "{"★".repeat(@earned)}{"☆".repeat(3 - @earned)}"
     </span>
-    if star_scores.get(@earned) is some(needed) {
+    if next_star_score(session.game) is some(needed) {
       " Score {needed} for the next star."
     } else {
       " A teeming pool."

@@ -1,11 +1,11 @@
-import test_tabs { css, wait }
+import test_tabs { BrowserTab, css, wait }
 import ./art/layout { corner_point }
 import ./art/point { Point }
 import ./player { click_site, color_at, look_at, open_pool, play, text_of }
 import ./rules/basin { open_sites, sites }
-import ./rules/game { Move }
+import ./rules/game { Move, Record }
 import ./rules/hex { Hex }
-import ./rules/samples { losing, winning }
+import ./rules/samples { chase_39, cradle_79, first_moves, islands_0, islands_40, losing, winning }
 import ./rules/shrimp { Corner }
 import ./rules/stone { places_under }
 
@@ -95,4 +95,51 @@ test "a middling score earns two stars" {
 
   tab = open_pool(record: record)
   expect text_of(tab, "#score, .ending p") == "62 | ★★☆ Score 80 for the next star."
+}
+
+test "the stars change at 40 and at 80, and not a point sooner" {
+  (record, shown) = each(
+    (islands_0, "0 | ★☆☆ Score 40 for the next star."),
+    (chase_39, "39 | ★☆☆ Score 40 for the next star."),
+    (islands_40, "40 | ★★☆ Score 80 for the next star."),
+    (cradle_79, "79 | ★★☆ Score 80 for the next star."),
+  )
+  tab = open_pool(record: record)
+  expect text_of(tab, "#score, .ending p") == shown
+  expect tab.name_of(css(".stars"))
+    == if shown.contains("★★") { "2 of 3 stars" } else { "1 of 3 stars" }
+}
+
+// Lays a game's last stone in a new tab, which shares the storage of any others.
+fn finish(record: Record) -> BrowserTab {
+  tab = open_pool(record: first_moves(record, 23))
+  play(tab, record.moves[23..])
+  tab
+}
+
+fn listed_bests(tab: BrowserTab) -> List<Text> {
+  tab.click("New pool")
+  bests = [1, 2, 3].map(row => text_of(tab, ".shores button:nth-child({row}) .best"))
+  tab.click("Cancel")
+  bests
+}
+
+test "a best score belongs to the pool in which it was won, in every tab" {
+  set_time_limit(120s)
+  first = finish(chase_39)
+  expect listed_bests(first) == ["", "", "Your best: 39"]
+  expect text_of(first, "#shore") == "The Chase · best 39"
+  expect text_of(finish(islands_0), "#shore") == "Three Islands · best 0"
+  expect text_of(finish(cradle_79), "#shore") == "The Cradle · best 79"
+  expect text_of(finish(islands_40), "#shore") == "Three Islands · best 40"
+  expect listed_bests(first) == ["Your best: 79", "Your best: 40", "Your best: 39"]
+  first.reload()
+  expect listed_bests(first) == ["Your best: 79", "Your best: 40", "Your best: 39"]
+}
+
+test "a win keeps the best scores that another tab has just saved, before this one hears of them" {
+  tab = open_pool(record: first_moves(chase_39, 23))
+  tab.store(:local, "best", `[["cradle",95],["chase",12]]`, is_heard: false)
+  play(tab, chase_39.moves[23..])
+  expect listed_bests(tab) == ["Your best: 95", "", "Your best: 39"]
 }

@@ -5,6 +5,7 @@ import ./rules/forecast { Forecast }
 import ./rules/game { Move, Record, Slot, hand_size }
 import ./rules/hex { Hex }
 import ./rules/hint { suggest }
+import ./rules/rewards { keep_best }
 import ./rules/shore { Shore }
 import ./rules/stone { Turns }
 
@@ -74,7 +75,7 @@ pub fn lay() {
   save_moves(@record.moves[..@game.tides()] + [move])
   @turns[move.slot] = 0
   hold(none)
-  if @game.is_won() { keep_best(@record.shore, @game.score()) }
+  if @game.is_won() { save_best(@record) }
 }
 
 // The stone comes back to the hand, turned as it was.
@@ -100,9 +101,7 @@ pub fn start_again() {
 
 pub fn best_score(shore: Shore) -> Int? { @best_scores.value.get(shore) }
 
-fn keep_best(shore: Shore, score: Int) {
-  @best_scores.change(it => it[shore] = max(score, it.get(shore) else score))
-}
+fn save_best(finished: Record) { @best_scores.change(it => keep_best(edit it, finished)) }
 
 fn save_moves(moves: [Move]) { @saved.set(Record { ..@record, moves }) }
 

@@ -26,6 +26,7 @@ pub type Game {
 }
   // No game goes past its 24th tide, or runs out of stones before it.
   claim @shrimp_by_tide.size <= 24 <= @bag.size
+  claim every count in @shrimp_by_tide { count >= 0 }
 
 // The seed decides the order of the stones. Nothing else in the game is left to chance.
 pub fn Game.new(shore: Shore, seed: Int) -> Game {
