@@ -6,16 +6,16 @@ import ../rules/basin { laid_sites, with_stone }
 import ../rules/game { Game }
 import ../rules/hex { Hex }
 import ../rules/pool { Pool }
-import ../rules/shrimp { Corner, shrimp_in }
+import ../rules/shrimp { Corner, all_three_meet, shrimp_ignore_order, shrimp_in }
 import ../rules/stone { Stone }
 import ../rules/tide { after_tide }
 import ./guides { Guides, draw_open_site, draw_preview }
-import ./layout { corner_point, scale_to_fit, site_middle }
+import ./layout { scale_to_fit, site_middle }
 import ./point { Point }
 import ./rock { draw_slab_shadow, draw_slab_side }
 import ./scenery { draw_scenery }
 import ./shapes { Pen, fresh_pen }
-import ./shrimp_art { draw_shrimp }
+import ./shrimp_art { draw_shrimp, draw_shrimp_at }
 import ./stones { draw_stones, draw_tops }
 import ./surge {
   clip_to_growth, crossings, draw_settling_shrimp, draw_splash, ease, growth_ends, surge_ends,
@@ -24,6 +24,7 @@ import ./water { draw_sunlight, draw_weed }
 
 // A pool, with what has been worked out and drawn for it.
 type Still { pool: Pool, sites: List<Hex>, shrimp: Set<Corner>, layer: Pen }
+  claim every corner: Corner { @shrimp.has(corner) == all_three_meet(@pool, corner) }
 
 // The move that leads from the previous still to the current one.
 type Surge { site: Hex, stone: Stone, starts: List<Point>, began: F64 }
@@ -48,7 +49,16 @@ pub fn Painter.new(canvas: HTMLCanvasElement, size: Point) -> Painter {
 
 // The time is in seconds. Without one, nothing moves.
 pub fn Painter.paint(edit self, game: Game, guides: Guides, clock: F64?) {
+  // Every frame draws each of this pool's shrimp, and no others but those that are leaving.
+  claim every corner: Corner {
+    if all_three_meet(game.pool, corner) { draw_shrimp_at(_, corner) called }
+  }
+
+  claim before draw_shrimp_at(_, corner) { all_three_meet(game.pool, corner) }
+  claim never uses draw_shrimp except [draw_shrimp_at, surge.draw_leaving_shrimp]
+
   if game.pool != @current.pool { @change_to(game, clock) }
+  proof shrimp_ignore_order(game.pool, @current.pool)
   time = clock else 0.0
   stamp(@pen, @scenery)
   draw_sunlight(@pen, time)
@@ -63,11 +73,17 @@ pub fn Painter.paint(edit self, game: Game, guides: Guides, clock: F64?) {
   } else {
     stamp(@pen, @current.layer)
     draw_preview(@pen, guides, time)
-    for corner in @current.shrimp { draw_shrimp(@pen, corner_point(corner), 1.0, time) }
+    for corner in @current.shrimp {
+      invariant every done in @current.shrimp { _rest.has(done) or draw_shrimp_at(_, done) called }
+
+      draw_shrimp_at(@pen, corner, 1.0, time)
+    }
   }
 }
 
 fn Painter.change_to(edit self, game: Game, clock: F64?) {
+  claim identical(@current.pool, game.pool)
+
   @surge = surge_between(@current.pool, game, clock)
   next = still_of(game.pool, pen_for(@previous.layer.canvas, @size))
   @previous = replace(edit @current, next)

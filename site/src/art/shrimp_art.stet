@@ -1,12 +1,18 @@
 // A shrimp, curled round the corner where it has settled.
 import browser
 import math { tau }
+import ../rules/shrimp { Corner }
+import ./layout { corner_point }
 import ./shapes { Pen, add_line, fill_circle, fill_polygon, stroke }
 import ./point { Point }
 
 const shell = "#fffaf2"
 const band = "#ffb08f"
 const ink = "#33202e"
+
+pub fn draw_shrimp_at(pen: Pen, corner: Corner, size: F64, time: F64) {
+  draw_shrimp(pen, corner_point(corner), size, time)
+}
 
 pub fn draw_shrimp(pen: Pen, corner: Point, size: F64, time: F64) {
   phase = time * 2.0 + corner.noise(0) * tau

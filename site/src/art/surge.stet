@@ -7,7 +7,7 @@ import ./layout { corner_point, patch_middle }
 import ./point { Point }
 import ./scenery { water_outline }
 import ./shapes { Pen, add_circle, add_polygon, stroke }
-import ./shrimp_art { draw_shrimp }
+import ./shrimp_art { draw_shrimp, draw_shrimp_at }
 
 pub const growth_ends = 1.0
 pub const surge_ends = 1.8
@@ -56,17 +56,20 @@ pub fn draw_settling_shrimp(
   age: F64,
   time: F64,
 ) {
-  for corner in before.difference(after) {
-    draw_shrimp(pen, corner_point(corner), 1.0 - ease(age, 0.1, 0.5), time)
-  }
-
+  for corner in before.difference(after) { draw_leaving_shrimp(pen, corner, age, time) }
   for corner in after {
+    invariant every done in after { _rest.has(done) or draw_shrimp_at(_, done) called }
+
     size = if before.has(corner) { 1.0 } else { ease(age, 0.5, 0.9) }
     bounce = 0.3 * (ease(age, 0.7, 0.95) - ease(age, 0.95, 1.3))
-    draw_shrimp(pen, corner_point(corner), size + bounce, time)
+    draw_shrimp_at(pen, corner, size + bounce, time)
   }
 
   for corner in after { draw_point_scored(pen, corner_point(corner), age) }
+}
+
+fn draw_leaving_shrimp(pen: Pen, corner: Corner, age: F64, time: F64) {
+  draw_shrimp(pen, corner_point(corner), 1.0 - ease(age, 0.1, 0.5), time)
 }
 
 fn draw_point_scored(pen: Pen, corner: Point, age: F64) {

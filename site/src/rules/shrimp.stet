@@ -40,7 +40,7 @@ fn has_three_crusts(pool: Pool, corner: Corner) -> Bool {
   a != b and b != c and c != a
 }
 
-spec fn all_three_meet(pool: Pool, corner: Corner) -> Bool {
+pub spec fn all_three_meet(pool: Pool, corner: Corner) -> Bool {
   is_at(pool, corner, :sponge) and is_at(pool, corner, :coral) and is_at(pool, corner, :sea_mat)
 }
 
@@ -53,6 +53,12 @@ spec fn is_at(pool: Pool, corner: Corner, species: Species) -> Bool {
 spec fn has_corner(place: Hex, corner: Corner) -> Bool {
   step = (place.q - corner.place.q, place.r - corner.place.r)
   step == (0, 0) or step == (0, 1) or step == (if corner.is_right { (1, 0) } else { (-1, 1) })
+}
+
+// Two pools are `==` if they have the same patches, in whatever order those were added.
+pub proof fn shrimp_ignore_order(a: Pool, b: Pool) {
+  require a == b
+  claim every corner: Corner { all_three_meet(a, corner) == all_three_meet(b, corner) }
 }
 
 // The next three show that Corner names each real corner of the grid, and names it only once.
