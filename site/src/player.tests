@@ -1,6 +1,6 @@
 // What the page tests share: a player who points at sites and looks at patches.
 import json
-import test_tabs { BrowserTab, TestColor, css, open_blank_tab, wait }
+import test_tabs { BoundingBox, BrowserTab, TestColor, css, open_blank_tab, wait }
 import ./art/layout { patch_middle, scale_to_fit, site_middle }
 import ./art/point { Point }
 import ./rules/game { Move, Record }
@@ -20,7 +20,10 @@ pub fn open_with_saved(text: Str?) -> BrowserTab {
 }
 
 pub fn pixel_of(tab: BrowserTab, point: Point) -> Point {
-  box = tab.bounding_box(css("#pool"))
+  pixel_in(tab.bounding_box(css("#pool")), point)
+}
+
+fn pixel_in(box: BoundingBox, point: Point) -> Point {
   Point(box.width, box.height) / 2.0 + point * scale_to_fit(box.width, box.height)
 }
 
@@ -52,9 +55,14 @@ pub fn play(tab: BrowserTab, moves: [Move]) {
 
 pub fn text_of(tab: BrowserTab, selector: Str) -> Text { tab.texts(css(selector)).join(" | ") }
 
-pub fn color_at(tab: BrowserTab, point: Point) -> TestColor {
-  pixel = pixel_of(tab, point)
-  tab.color_at(css("#pool"), pixel.x, pixel.y)
+pub fn color_at(tab: BrowserTab, point: Point) -> TestColor { colors_at(tab, [point])[0] }
+
+pub fn colors_at(tab: BrowserTab, points: [Point]) -> List<TestColor> {
+  box = tab.bounding_box(css("#pool"))
+  points.map(point => {
+    pixel = pixel_in(box, point)
+    tab.color_at(css("#pool"), pixel.x, pixel.y)
+  })
 }
 
 // What a patch looks like: s, c or m for a crust, `.` for pale rock, `#` for the dark rock of a

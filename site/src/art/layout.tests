@@ -12,7 +12,7 @@ test "every patch is drawn inside its own stone" {
 }
 
 test "a shrimp's corner is on the outline of each of its three patches" {
-  corner = Corner { place: Hex(each(0..7), 1), is_right: each(false, true) }
+  corner = Corner { place: Hex(each(-12..=12), each(-12..=12)), is_right: each(false, true) }
   for place in corner.places() {
     expect patch_outline(place).any(point => (point - corner_point(corner)).length() < 0.001)
   }
