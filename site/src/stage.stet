@@ -38,6 +38,9 @@ fn site_under(event: PointerEvent) -> Hex? {
 }
 
 fn follow(event: PointerEvent) {
+  // If a finger could hover, its first tap might find the stone already aimed, and lay it.
+  claim if event.touch { session.hover never called }
+
   if not event.touch { session.hover(site_under(event)) }
 }
 
