@@ -1,5 +1,5 @@
-import test_tabs { BrowserTab, css }
-import ./player { look_at_stone, open_pool, text_of }
+import test_tabs { BrowserTab, css, open_blank_tab, wait }
+import ./player { click_site, look_at_stone, open_pool, saved_record, text_of }
 import ./rules/hex { Hex }
 import ./rules/samples { winning }
 
@@ -30,4 +30,30 @@ test "today's stones come from the date, and others don't" {
   tab.click("Today's stones, in the same order for everyone")
   choose(tab, "The Chase")
   expect tab.stored(:local, "game") != todays
+}
+
+test "a game has the stones of the player's own date when it began, however long a tab is open" {
+  // In Honolulu it's still just after 23:00 on the day before.
+  (zone, day) = each(("UTC", 20878), ("Pacific/Honolulu", 20877))
+  tab = open_blank_tab()
+  tab.set_time_zone(zone)
+  tab.visit("/")
+  click_site(tab, Hex(-1, 0))
+  expect saved_deal(tab) == (Shore.cradle, day)
+  tab.hide()
+  wait(24h)
+  tab.show()
+  tab.reload()
+  expect saved_deal(tab) == (Shore.cradle, day) and text_of(tab, "#tide") == "1 of 24"
+  tab.hide()
+  wait(24h)
+  tab.show()
+  tab.click("New pool")
+  choose(tab, "The Chase")
+  expect saved_deal(tab) == (Shore.chase, day + 2)
+}
+
+fn saved_deal(tab: BrowserTab) -> (Shore, Int) {
+  record = saved_record(tab)
+  (record.shore, record.seed)
 }

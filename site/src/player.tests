@@ -19,6 +19,10 @@ pub fn open_with_saved(text: Str?) -> BrowserTab {
   tab
 }
 
+pub fn saved_record(tab: BrowserTab) -> Record {
+  json.decode<Record>(tab.stored(:local, "game") else panic("no game has been saved"))
+}
+
 pub fn pixel_of(tab: BrowserTab, point: Point) -> Point {
   pixel_in(tab.bounding_box(css("#pool")), point)
 }

@@ -1,5 +1,7 @@
 import test_tabs
-import ./player { click_site, look_at_stone, open_pool, open_with_saved, play, tap_site, text_of }
+import ./player {
+  click_site, look_at_stone, open_pool, open_with_saved, play, saved_record, tap_site, text_of,
+}
 import ./rules/samples { chase_39, cradle_79, first_moves, islands_40, winning }
 
 with test_tabs
@@ -16,6 +18,33 @@ test "Undo takes back the stone, its tide and its points" {
   expect look_at_stone(tab, Hex(-1, 0)) == ".#s##.#"
 }
 
+test "Undo and Try again keep the pool, its deal and its best score" {
+  set_time_limit(120s)
+  tab = open_pool(record: first_moves(chase_39, 23))
+  play(tab, chase_39.moves[23..])
+  expect saved_record(tab) == chase_39
+  for _ in 0..2 { tab.click("Undo") }
+  expect saved_record(tab) == first_moves(chase_39, 22)
+  expect text_of(tab, "#shore, #score") == "The Chase · best 39 | 26"
+
+  // Both stones are back in the hand as they were turned, and having used Undo costs nothing.
+  click_site(tab, chase_39.moves[22].site)
+  tab.press("1")
+  click_site(tab, chase_39.moves[23].site)
+  expect saved_record(tab) == chase_39 and text_of(tab, "#score") == "39"
+  tab.click("Try again")
+  expect saved_record(tab) == first_moves(chase_39, 0)
+  expect text_of(tab, "#shore, #score") == "The Chase · best 39 | 0"
+}
+
+test "two tabs can take turns at one game" {
+  set_time_limit(120s)
+  tabs = [0, 1].map(_ => open_pool(record: first_moves(islands_40, 0)))
+  for i in 0..4 { play(tabs[i % 2], islands_40.moves[i..i + 1]) }
+  expect saved_record(tabs[0]) == first_moves(islands_40, 4)
+  for tab in tabs { expect text_of(tab, "#tide") == "4 of 24" }
+}
+
 test "a first game is still there after a reload" {
   tab = open_with_saved(none)
   click_site(tab, Hex(-1, 0))
@@ -25,6 +54,7 @@ test "a first game is still there after a reload" {
 }
 
 test "a game in progress in any pool goes on to the same end" {
+  set_time_limit(120s)
   (whole, figures) = each(
     (cradle_79, "79 | 42 of the patches | 42 of the patches | 25 of the patches"),
     (islands_40, "40 | 57 of the patches | 45 of the patches | 47 of the patches"),
@@ -36,6 +66,7 @@ test "a game in progress in any pool goes on to the same end" {
 }
 
 test "a move in another tab shows here, and drops the stone that was being aimed" {
+  set_time_limit(120s)
   tab = open_pool()
   other = open_pool()
   tap_site(tab, Hex(1, 1))

@@ -1,7 +1,7 @@
 import test_tabs { wait }
-import ./player { look_at, open_pool, text_of }
+import ./player { look_at, open_pool, saved_record, text_of }
 import ./rules/hex { Hex }
-import ./rules/samples { losing }
+import ./rules/samples { islands_40, losing }
 
 with test_tabs
 
@@ -24,4 +24,12 @@ test "whatever interrupts it leaves the real game showing" {
   tab.click(button)
   wait(1s)
   expect text_of(tab, "#tide") == "{tides} of 24"
+}
+
+test "it shows the pool and the deal that were played, and leaves the save alone" {
+  set_time_limit(120s)
+  tab = open_pool(record: islands_40)
+  tab.click("Watch it grow")
+  wait(13s)
+  expect text_of(tab, ".scoreboard dd") == "10 | 5 | 14 of 24" and saved_record(tab) == islands_40
 }
