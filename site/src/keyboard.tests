@@ -1,8 +1,9 @@
 import random
 import test_tabs { css }
-import ./player { aim_at, look_at_stone, open_pool, text_of }
+import ./player { aim_at, look_at_stone, open_pool, saved_record, text_of }
 import ./rules/game { Game, Move }
-import ./rules/samples { losing }
+import ./rules/hint { suggest }
+import ./rules/samples { cradle_79, first_moves, losing }
 import ./rules/shore { Shore }
 
 with test_tabs
@@ -40,6 +41,29 @@ test "a hint aims a stone that helps, and comes back after the mouse has crossed
   expect text_of(tab, "#tide, .outlook p") == "6 of 24 | All three would live to tide 10."
   tab.click("Lay stone")
   expect text_of(tab, "#tide") == "7 of 24"
+}
+
+test "each number picks its own stone, and each arrow aims its own way" {
+  tab = open_pool()
+  for (number, arrow, site) in [
+    (3, "right", Hex(2, 0)), (1, "up", Hex(0, -1)), (2, "down", Hex(-1, 1)),
+    (1, "left", Hex(-1, 0)),
+  ] {
+    tab.press("{number}")
+    tab.press(arrow)
+    tab.press("enter")
+    expect saved_record(tab).moves == [Move { slot: number - 1, turns: 0, site }]
+    tab.press("u")
+  }
+}
+
+test "a hint lays the suggested stone, turned as suggested" {
+  record = first_moves(cradle_79, 6)
+  hinted = suggest(record.replay()) else panic("there's no hint")
+  expect hinted.slot != 0 and hinted.turns != 0
+  tab = open_pool(record: record)
+  for key in ["h", "enter"] { tab.press(key) }
+  expect saved_record(tab).moves == record.moves + [hinted]
 }
 
 fn reachable(open: [Hex], start: Hex) -> Set<Hex> {

@@ -1,10 +1,10 @@
 // Reads the whole canvas back, and compares it with the pool that the rules give.
 import test_tabs { BrowserTab, wait }
-import ./art/layout { corner_point, patch_middle }
+import ./art/layout { corner_point, patch_middle, site_middle }
 import ./player { color_at, colors_at, look_at_point, open_pool, play }
-import ./rules/basin { sites }
+import ./rules/basin { has_stone, sites }
 import ./rules/pool { Patch, Pool }
-import ./rules/samples { chase_39, cradle_79, islands_40, winning }
+import ./rules/samples { chase_39, cradle_79, first_moves, islands_40, losing, winning }
 import ./rules/shrimp { Corner, shrimp_in }
 import ./rules/stone { places_under }
 
@@ -107,5 +107,17 @@ test "every site in the basin is drawn patch for patch" {
     for place in places_under(site) {
       expect look_beside_shrimp(tab, place, shrimp) == look_of(pool.patches.get(place))
     }
+  }
+}
+
+test "a + is drawn on exactly the sites where a stone may go" {
+  record = each(first_moves(islands_40, 0), first_moves(chase_39, 12), losing(10))
+  game = record.replay()
+  tab = open_pool(record: record)
+  wait(1s)
+  for site in sites.filter(it => not has_stone(game.pool, it)) {
+    middle = color_at(tab, site_middle(site))
+    water = color_at(tab, site_middle(site) + Point(6.0, 6.0))
+    expect (middle.r > water.r + 30) == game.allows(site)
   }
 }

@@ -45,7 +45,12 @@ pub fn is_open(pool: Pool, site: Hex) -> Bool {
 }
 
 pub fn laid_sites(pool: Pool) -> List<Hex> { sites.filter(site => has_stone(pool, site)) }
-pub fn open_sites(pool: Pool) -> List<Hex> { sites.filter(site => is_open(pool, site)) }
+
+pub fn open_sites(pool: Pool) -> List<Hex> {
+  claim every site: Hex { result.has(site) == is_open(pool, site) }
+
+  sites.filter(site => is_open(pool, site))
+}
 
 pub fn with_stone(pool: Pool, site: Hex, stone: Stone) -> Pool {
   claim if stone.is_bare() and not has_stone(pool, site) {

@@ -5,6 +5,8 @@ import ./game { Game, Move, hand_size }
 import ./stone { Stone }
 
 pub fn suggest(game: Game) -> Move? {
+  claim if result is some(move) { game.allows(move.site) }
+
   distinct_moves(game).max_by(move => merit(Forecast(game, move)))
 }
 
@@ -18,6 +20,8 @@ fn merit(forecast: Forecast) -> (Bool, Int, Int) {
 
 // Many stones look the same after a turn, and those are only tried once.
 fn distinct_moves(game: Game) -> List<Move> {
+  claim every move in result { game.allows(move.site) }
+
   var moves = List<Move>(), tried = List<Stone>()
   if game.is_over() { return moves }
   open = open_sites(game.pool)
