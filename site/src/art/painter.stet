@@ -57,6 +57,9 @@ pub fn Painter.paint(edit self, game: Game, guides: Guides, clock: F64?) {
   claim before draw_shrimp_at(_, corner) { all_three_meet(game.pool, corner) }
   claim never uses draw_shrimp except [draw_shrimp_at, surge.draw_leaving_shrimp]
 
+  // They're full size, except while a tide is being animated.
+  claim before draw_shrimp_at(_, _, size) { size == 1.0 or Painter.paint_growth called }
+
   if game.pool != @current.pool { @change_to(game, clock) }
   proof shrimp_ignore_order(game.pool, @current.pool)
   time = clock else 0.0

@@ -10,7 +10,11 @@ const shell = "#fffaf2"
 const band = "#ffb08f"
 const ink = "#33202e"
 
+// The painter's claims are about calls of this, so it mustn't leave a shrimp out or add one.
 pub fn draw_shrimp_at(pen: Pen, corner: Corner, size: F64, time: F64) {
+  claim draw_shrimp(_, corner_point(corner), size) called
+  claim draw_shrimp.calls.size <= 1
+
   draw_shrimp(pen, corner_point(corner), size, time)
 }
 
