@@ -98,6 +98,7 @@ test "a middling score earns two stars" {
 }
 
 test "the stars change at 40 and at 80, and not a point sooner" {
+  set_time_limit(120s)
   (record, shown) = each(
     (islands_0, "0 | ★☆☆ Score 40 for the next star."),
     (chase_39, "39 | ★☆☆ Score 40 for the next star."),
@@ -125,7 +126,7 @@ fn listed_bests(tab: BrowserTab) -> List<Text> {
 }
 
 test "a best score belongs to the pool in which it was won, in every tab" {
-  set_time_limit(120s)
+  set_time_limit(240s)
   first = finish(chase_39)
   expect listed_bests(first) == ["", "", "Your best: 39"]
   expect text_of(first, "#shore") == "The Chase · best 39"

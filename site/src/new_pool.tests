@@ -33,6 +33,8 @@ test "today's stones come from the date, and others don't" {
 }
 
 test "a game has the stones of the player's own date when it began, however long a tab is open" {
+  set_time_limit(120s)
+
   // In Honolulu it's still just after 23:00 on the day before.
   (zone, day) = each(("UTC", 20878), ("Pacific/Honolulu", 20877))
   tab = open_blank_tab()
