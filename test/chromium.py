@@ -1,0 +1,98 @@
+"""Opens the built site in Chromium, and drives it through the DevTools protocol."""
+import contextlib
+import functools
+import http.server
+import json
+import os
+import shutil
+import subprocess
+import tempfile
+import threading
+import time
+
+
+class Tab:
+    def __init__(self, process):
+        self.process = process
+        self.unread = b""
+        self.last_id = 0
+        self.session = {}
+        target = self.send("Target.createTarget", url="about:blank")
+        self.session = self.send("Target.attachToTarget", flatten=True, **target)
+
+    def send(self, method, **params):
+        self.last_id += 1
+        request = {"id": self.last_id, "method": method, "params": params, **self.session}
+        self.process.stdin.write(json.dumps(request).encode() + b"\0")
+        self.process.stdin.flush()
+        while (reply := self.receive()).get("id") != self.last_id:
+            pass
+        assert "error" not in reply, reply
+        return reply["result"]
+
+    def receive(self):
+        while b"\0" not in self.unread:
+            more = self.process.stdout.read1()
+            assert more, "Chromium has gone"
+            self.unread += more
+        message, self.unread = self.unread.split(b"\0", 1)
+        return json.loads(message)
+
+    def evaluate(self, expression):
+        reply = self.send(
+            "Runtime.evaluate", expression=expression, returnByValue=True, awaitPromise=True
+        )
+        assert "exceptionDetails" not in reply, reply
+        return reply["result"].get("value")
+
+    def visit(self, address):
+        self.send("Page.enable")
+        self.send("Page.navigate", url=address)
+        while self.receive().get("method") != "Page.loadEventFired":
+            pass
+
+    def wait_for_frames(self):
+        for _ in range(3):
+            self.evaluate("new Promise(requestAnimationFrame)")
+
+
+def becomes_true(condition, seconds=20):
+    deadline = time.monotonic() + seconds
+    while not condition():
+        if time.monotonic() > deadline:
+            return False
+        time.sleep(0.1)
+    return True
+
+
+class QuietHandler(http.server.SimpleHTTPRequestHandler):
+    def log_message(self, *_):
+        pass
+
+
+@functools.cache
+def site_address():
+    handler = functools.partial(QuietHandler, directory=os.environ["SITE"])
+    server = http.server.ThreadingHTTPServer(("127.0.0.1", 0), handler)
+    threading.Thread(target=server.serve_forever, daemon=True).start()
+    return "http://%s:%d/" % server.server_address
+
+
+@contextlib.contextmanager
+def blank_tab():
+    """A tab in a new browser. It asks for less motion, so that a pool always looks the same."""
+    program = os.environ.get("CHROME") or os.environ.get("CHROME_PATH") or shutil.which("chromium")
+    assert program, "put chromium on PATH, or name it in CHROME_PATH"
+    with tempfile.TemporaryDirectory(ignore_cleanup_errors=True) as profile:
+        # Chromium reads the protocol from descriptor 3, and answers on 4.
+        command = [
+            "sh", "-c", 'exec "$@" 3<&0 4>&1 >/dev/null 2>&1', "sh", program,
+            "--headless", "--no-sandbox", "--disable-background-networking",
+            "--remote-debugging-pipe", f"--user-data-dir={profile}",
+            "--window-size=900,700", "--force-prefers-reduced-motion",
+        ]
+        with subprocess.Popen(command, stdin=subprocess.PIPE, stdout=subprocess.PIPE) as process:
+            try:
+                yield Tab(process)
+            finally:
+                process.terminate()
