@@ -10,6 +10,9 @@ import ./scoreboard { Scoreboard }
 import ./session
 import ./stage { Stage }
 
+// Only a mouse aims by hovering. Otherwise a first tap would find the stone aimed, and lay it.
+claim never uses session.hover except [stage.follow]
+
 var is_choosing_pool = false
 var is_reading_rules = false
 

@@ -38,8 +38,7 @@ fn site_under(event: PointerEvent) -> Hex? {
 }
 
 fn follow(event: PointerEvent) {
-  // If a finger could hover, its first tap might find the stone already aimed, and lay it.
-  claim if event.touch { session.hover never called }
+  claim if event.touch or event.pen { session.hover never called } else { session.hover called }
 
   if not event.touch { session.hover(site_under(event)) }
 }
@@ -55,7 +54,7 @@ pub view Stage() {
       on.mount={await animate(element)}
       on.pointerdown={follow(event)}
       on.pointermove={follow(event)}
-      on.pointerleave={session.hover(none)}
+      on.pointerleave={session.stop_hovering()}
       on.click={session.press(site_under(event))}
       on.keydown.enter={session.lay()}
       on.keydown.space.prevent={session.lay()}
