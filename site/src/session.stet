@@ -47,7 +47,7 @@ fn move_to(aim: Hex?) -> Move? {
 pub fn hover(site: Hex?) { @hovered = site }
 pub fn stop_hovering() { @hovered = none }
 
-// A finger can't hover, so its first tap aims and its second lays the stone.
+// A finger or a pen doesn't hover, so its first tap aims and its second lays the stone.
 pub fn press(site: Hex?) {
   if site == @planned_move?.site { lay() } else { hold(site) }
 }

@@ -40,7 +40,7 @@ fn site_under(event: PointerEvent) -> Hex? {
 fn follow(event: PointerEvent) {
   claim if event.touch or event.pen { session.hover never called } else { session.hover called }
 
-  if not event.touch { session.hover(site_under(event)) }
+  if not event.touch and not event.pen { session.hover(site_under(event)) }
 }
 
 pub view Stage() {
