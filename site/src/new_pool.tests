@@ -19,6 +19,15 @@ test "choosing a pool starts it, after a warning that can be heeded" {
   expect look_at_stone(tab, Hex(0, 0)) == "~~~~~~~" and look_at_stone(tab, Hex(1, 0)) == "s#sssss"
 }
 
+test "by keyboard the warning comes first, so a second Enter doesn't end the game" {
+  tab = open_pool(record: winning(3))
+  tab.press_in("New pool", "enter")
+  tab.press("enter")
+  expect saved_record(tab) == winning(3) and tab.is_focused(css("dialog .warning"))
+  for key in ["tab", "enter"] { tab.press(key) }
+  expect text_of(tab, "#shore, #tide") == "The Cradle | 0 of 24"
+}
+
 test "today's stones come from the date, and others don't" {
   // The page's clock starts on 1 March 2027, which is day 20878.
   todays = `{"shore":"chase","seed":20878,"moves":[]}`
