@@ -1,3 +1,7 @@
+/* The warning stays in sight if the pools have to be scrolled. The shadow hides them above it. */
+.heading { position: sticky; top: 0; background: var(--night); box-shadow: 0 -12px 0 16px var(--night) }
+.warning { margin: 0; outline: none }
+
 .shores { display: grid; gap: 8px }
 
 .shores button {
@@ -8,6 +12,7 @@
   border: 2px solid transparent;
   border-radius: 14px;
   background: var(--inset);
+  scroll-margin-top: 130px;
 }
 
 .shores button:hover { border-color: var(--foam) }

@@ -9,7 +9,12 @@ pub view NewPool(on.close) {
   var uses_todays_stones = true
 
   <dialog.Dialog aria-label="Choose a pool" on.close={on.close()}>
-    <h2>"Choose a pool"</h2>
+    <div class="heading">
+      <h2>"Choose a pool"</h2>
+      if session.game.tides() > 0 and not session.game.is_over() {
+        <p class="warning" tabindex="-1" autofocus>"This ends the game that you're playing."</p>
+      }
+    </div>
     <div class="shores">
       for choice in Shore.all {
         <button
@@ -37,9 +42,6 @@ pub view NewPool(on.close) {
       <input type="checkbox" role="switch" checked={edit @uses_todays_stones}/>
       "Today's stones, in the same order for everyone"
     </label>
-    if session.game.tides() > 0 and not session.game.is_over() {
-      <p class="warning">"This ends the game that you're playing."</p>
-    }
     <footer><button on.click={on.close()}>"Cancel"</button></footer>
   </dialog.Dialog>
 }

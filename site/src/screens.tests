@@ -21,13 +21,6 @@ fn is_within(inner: BoundingBox, outer: BoundingBox) -> Bool {
   outer.y <= inner.y and inner.y + inner.height <= outer.y + outer.height
 }
 
-test "a phone on its side shows the warning before a pool is chosen" {
-  tab = open_pool(record: winning(20))
-  tab.resize(844, 390)
-  tab.click("New pool")
-  expect is_within(tab.bounding_box(css("dialog .warning")), tab.bounding_box(css("dialog")))
-}
-
 test "on every screen, the warning is in sight along with whichever pool is about to be chosen" {
   set_time_limit(120s)
   tab = open_on(screens[each(0..screens.size)], winning(20))
