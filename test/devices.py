@@ -4,6 +4,12 @@ import unittest
 
 from chromium import becomes_true, blank_tab, site_address
 
+# What a browser does to a canvas after its graphics are reset, as by a driver's crash.
+WIPE = """canvas => {
+    canvas.getContext('2d').reset()
+    canvas.dispatchEvent(new Event('contextrestored'))
+}"""
+
 
 class Devices(unittest.TestCase):
     def setUp(self):
@@ -42,6 +48,16 @@ class Devices(unittest.TestCase):
 
     def test_so_does_a_pen_that_is_sensed_just_before_it_lands(self):
         self.expect_two_taps_to_lay("mouseMoved", "mousePressed", "mouseReleased")
+
+    def pictures(self):
+        return self.tab.evaluate("[...document.querySelectorAll('canvas')].map(c => c.toDataURL())")
+
+    def test_the_pool_comes_back_after_the_browser_wipes_it(self):
+        self.open_pool()
+        before = self.pictures()
+        self.tab.evaluate(f"({WIPE})(document.querySelector('#pool'))")
+        self.tab.wait_for_frames()
+        self.assertTrue(self.pictures() == before)
 
 
 unittest.main()
