@@ -10,6 +10,16 @@ WIPE = """canvas => {
     canvas.dispatchEvent(new Event('contextrestored'))
 }"""
 
+# This finds the canvases that are never put on the page, too.
+LIST_CANVASES = """
+    const canvases = new Set()
+    const getContext = HTMLCanvasElement.prototype.getContext
+    HTMLCanvasElement.prototype.getContext = function (...options) {
+        canvases.add(this)
+        return getContext.apply(this, options)
+    }
+"""
+
 
 class Devices(unittest.TestCase):
     def setUp(self):
@@ -52,12 +62,22 @@ class Devices(unittest.TestCase):
     def pictures(self):
         return self.tab.evaluate("[...document.querySelectorAll('canvas')].map(c => c.toDataURL())")
 
-    def test_the_pool_comes_back_after_the_browser_wipes_it(self):
+    def open_every_picture(self):
         self.open_pool()
-        before = self.pictures()
-        self.tab.evaluate(f"({WIPE})(document.querySelector('#pool'))")
+        self.tab.evaluate("document.querySelector('footer button:last-child').click()")
+        self.assertTrue(becomes_true(lambda: self.has(".shores canvas")))
         self.tab.wait_for_frames()
-        self.assertTrue(self.pictures() == before)
+
+    def test_the_page_looks_the_same_whichever_canvas_the_browser_wipes(self):
+        self.tab.send("Page.addScriptToEvaluateOnNewDocument", source=LIST_CANVASES)
+        self.open_every_picture()
+        for index in range(self.tab.evaluate("canvases.size")):
+            with self.subTest(canvas=index):
+                self.open_every_picture()
+                before = self.pictures()
+                self.tab.evaluate(f"({WIPE})([...canvases][{index}])")
+                self.tab.wait_for_frames()
+                self.assertTrue(self.pictures() == before)
 
 
 unittest.main()
