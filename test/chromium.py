@@ -4,6 +4,7 @@ import functools
 import http.server
 import json
 import os
+import select
 import shutil
 import subprocess
 import tempfile
@@ -32,6 +33,7 @@ class Tab:
 
     def receive(self):
         while b"\0" not in self.unread:
+            assert select.select([self.process.stdout], [], [], 90)[0], "the page has hung"
             more = self.process.stdout.read1()
             assert more, "Chromium has gone"
             self.unread += more

@@ -79,5 +79,20 @@ class Devices(unittest.TestCase):
                 self.tab.wait_for_frames()
                 self.assertTrue(self.pictures() == before)
 
+    def test_the_page_goes_on_while_the_pool_cannot_be_drawn_on(self):
+        self.open_pool()
+        before = self.pictures()
+
+        # Until its graphics are back, a pen ignores what it's told.
+        self.tab.evaluate("""
+            const pen = document.querySelector('#pool').getContext('2d')
+            pen.reset()
+            pen.translate = pen.scale = () => {}
+        """)
+        self.tab.wait_for_frames()
+        self.tab.evaluate(f"delete pen.translate; delete pen.scale; ({WIPE})(pen.canvas)")
+        self.tab.wait_for_frames()
+        self.assertTrue(self.pictures() == before)
+
 
 unittest.main()

@@ -31,7 +31,7 @@ pub view Coach() {
 pub view FieldGuide() {
   <ul class="guide" aria-label="Field guide">
     <li>
-      <canvas aria-hidden="true" on.mount={draw_portrait(element)}></canvas>
+      <canvas aria-hidden="true" on.mount={keep_portrait_drawn(element)}></canvas>
       <span>
         <b>"Shrimp"</b>" settle where all three colors meet. Each scores a point at every tide."
       </span>
@@ -54,6 +54,11 @@ pub view FieldGuide() {
 
 view Specimen(stone: Stone) {
   <canvas aria-hidden="true" on.mount={draw_loose_stone(element, stone)}></canvas>
+}
+
+fn keep_portrait_drawn(canvas: HTMLCanvasElement) {
+  draw_portrait(canvas)
+  canvas.on_contextrestored(_ => draw_portrait(canvas))
 }
 
 fn draw_portrait(canvas: HTMLCanvasElement) {

@@ -23,13 +23,13 @@ fn size_in_pixels(canvas: HTMLCanvasElement) -> Point {
 }
 
 fn animate(canvas: HTMLCanvasElement) {
+  var painter = Painter(canvas, size_in_pixels(canvas))
   loop {
-    var painter = Painter(canvas, size_in_pixels(canvas))
-    while painter.size == size_in_pixels(canvas) {
-      now = await Window.next_frame()
-      is_calm = Window.matches_media("(prefers-reduced-motion: reduce)")
-      painter.paint(time_lapse.shown, @guides, if is_calm { none } else { some(now / 1000.0) })
-    }
+    now = await Window.next_frame()
+    size = size_in_pixels(canvas)
+    if painter.size != size or painter.was_wiped() { painter = Painter(canvas, size) }
+    is_calm = Window.matches_media("(prefers-reduced-motion: reduce)")
+    painter.paint(time_lapse.shown, @guides, if is_calm { none } else { some(now / 1000.0) })
   }
 }
 

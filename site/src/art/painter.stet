@@ -47,6 +47,11 @@ pub fn Painter.new(canvas: HTMLCanvasElement, size: Point) -> Painter {
   Painter { size, pen: pen_for(canvas, size), scenery, previous, current }
 }
 
+// A browser wipes its canvases when its graphics are reset, and each pen then loses its origin.
+pub fn Painter.was_wiped(self) -> Bool {
+  [@pen, @scenery, @previous.layer, @current.layer].any(pen => pen.get_transform().is_identity)
+}
+
 // The time is in seconds. Without one, nothing moves.
 pub fn Painter.paint(edit self, game: Game, guides: Guides, clock: F64?) {
   // Every frame draws each of this pool's shrimp, and no others but those that are leaving.

@@ -30,8 +30,13 @@ pub fn draw_tops(pen: Pen, pool: Pool) {
   }
 }
 
-// Fits a few stones on a small canvas of their own.
+// Keeps a few stones drawn on a small canvas of their own, even if the browser wipes it.
 pub fn draw_small_pool(canvas: HTMLCanvasElement, pool: Pool) {
+  draw_to_fit(canvas, pool)
+  canvas.on_contextrestored(_ => draw_to_fit(canvas, pool))
+}
+
+fn draw_to_fit(canvas: HTMLCanvasElement, pool: Pool) {
   middles = laid_sites(pool).map(site_middle)
   middle = average(middles) + Point(0.0, 7.0)
   reach = middles.map(it => (it - middle).length()).max() else 0.0
