@@ -92,3 +92,11 @@ test "the arrow keys can reach every open site" {
     }
   }
 }
+
+test "Enter that's held on Hint only aims" {
+  tab = open_pool()
+  tab.focus("Hint")
+  tab.key_down("enter")
+  tab.key_repeat("enter")
+  expect text_of(tab, "#tide") == "0 of 24"
+}
