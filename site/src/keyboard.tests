@@ -93,10 +93,24 @@ test "the arrow keys can reach every open site" {
   }
 }
 
-test "Enter that's held on Hint only aims" {
-  tab = open_pool()
-  tab.focus("Hint")
+test "on any control, Enter that's held does no more to the game than one press" {
+  set_time_limit(120s)
+  tab = open_pool(record: losing(3))
+  tab.press("up")
+  tab.focus(
+    each(
+      css("#pool"),
+      "Lay stone",
+      css("[aria-pressed=true]"),
+      "Turn",
+      "Hint",
+      "Undo",
+      "How to play",
+      "New pool",
+    )
+  )
   tab.key_down("enter")
-  tab.key_repeat("enter")
-  expect text_of(tab, "#tide") == "0 of 24"
+  pressed_once = saved_record(tab)
+  for _ in 0..2 { tab.key_repeat("enter") }
+  expect saved_record(tab) == pressed_once
 }
