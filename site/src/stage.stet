@@ -43,6 +43,11 @@ fn follow(event: PointerEvent) {
   if not event.touch and not event.pen { session.hover(site_under(event)) }
 }
 
+// A key may still be down from pressing Hint, which gives the pool the focus.
+fn lay_by_key(event: KeyEvent) {
+  if not event.repeat { session.lay() }
+}
+
 pub view Stage() {
   <div class="stage">
     <canvas
@@ -56,8 +61,8 @@ pub view Stage() {
       on.pointermove={follow(event)}
       on.pointerleave={session.stop_hovering()}
       on.click={session.press(site_under(event))}
-      on.keydown.enter={session.lay()}
-      on.keydown.space.prevent={session.lay()}
+      on.keydown.enter={lay_by_key(event)}
+      on.keydown.space.prevent={lay_by_key(event)}
       on.contextmenu.prevent={session.turn(1)}
     ></canvas>
     <Coach/>
