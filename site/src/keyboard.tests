@@ -114,3 +114,9 @@ test "on any control, Enter that's held does no more to the game than one press"
   for _ in 0..2 { tab.key_repeat("enter") }
   expect saved_record(tab) == pressed_once
 }
+
+test "Escape stops aiming" {
+  tab = open_pool()
+  for key in ["left", "escape"] { tab.press(key) }
+  expect text_of(tab, ".outlook h2") == "Shrimp ahead as the pool stands"
+}
