@@ -1,6 +1,6 @@
 import random
 import test_tabs { css }
-import ./player { aim_at, look_at_stone, open_pool, saved_record, text_of }
+import ./player { aim_at, look_at_stone, open_pool, saved_record, tap_site, text_of }
 import ./rules/game { Game, Move }
 import ./rules/hint { suggest }
 import ./rules/samples { cradle_79, first_moves, losing }
@@ -115,8 +115,18 @@ test "on any control, Enter that's held does no more to the game than one press"
   expect saved_record(tab) == pressed_once
 }
 
-test "Escape stops aiming" {
-  tab = open_pool()
-  for key in ["left", "escape"] { tab.press(key) }
-  expect text_of(tab, ".outlook h2") == "Shrimp ahead as the pool stands"
+test "however a stone was aimed, Escape shows the pool as it stands again" {
+  set_time_limit(120s)
+  tab = open_pool(record: losing(6))
+  standing = text_of(tab, ".outlook")
+  match each("arrow", "hint", "mouse", "tap") {
+    "arrow" => tab.press("up")
+    "hint" => tab.press("h")
+    "mouse" => aim_at(tab, Hex(1, 1))
+    else => tap_site(tab, Hex(1, 1))
+  }
+
+  expect text_of(tab, ".outlook") != standing
+  for key in ["escape", "enter"] { tab.press(key) }
+  expect text_of(tab, ".outlook") == standing and saved_record(tab) == losing(6)
 }
