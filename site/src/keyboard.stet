@@ -7,7 +7,7 @@ import ./rules/game { Slot }
 import ./rules/hex { Hex }
 import ./session
 
-pub type Deed = pick(Slot) | turn(Int) | aim(Point) | undo | hint
+pub type Deed = pick(Slot) | turn(Int) | aim(Point) | stop_aiming | undo | hint
 
 pub const commands: List<Command<Deed>> = [
   Command { id: :pick(0), label: "First stone", keys: "1" },
@@ -21,6 +21,7 @@ pub const commands: List<Command<Deed>> = [
   Command { id: :aim(Point(1.0, 0.0)), label: "Aim right", keys: "right" },
   Command { id: :aim(Point(0.0, -1.0)), label: "Aim up", keys: "up" },
   Command { id: :aim(Point(0.0, 1.0)), label: "Aim down", keys: "down" },
+  Command { id: :stop_aiming, label: "Stop aiming", keys: "escape" },
 ]
 
 var listener = shortcuts.Listener()
@@ -31,6 +32,7 @@ pub fn handle(event: KeyEvent) {
     :pick(slot) => session.pick(slot)
     :turn(sixths) => session.turn(sixths)
     :aim(direction) => aim(direction)
+    :stop_aiming => session.hold(none)
     :undo => session.undo()
     :hint => session.show_hint()
   }
