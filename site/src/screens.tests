@@ -1,8 +1,11 @@
 // What has to be in sight, whatever the size of the window.
 import test_tabs { BoundingBox, BrowserTab, css }
-import ./player { open_pool }
+import ./art/layout { patch_middle }
+import ./player { open_pool, pixel_of }
+import ./rules/basin { sites }
 import ./rules/game { Record }
-import ./rules/samples { winning }
+import ./rules/samples { losing, winning }
+import ./rules/stone { places_under }
 
 with test_tabs
 
@@ -32,4 +35,30 @@ test "on every screen, the warning is in sight along with whichever pool is abou
     expect is_within(warning, tab.bounding_box(css("dialog")))
     expect not warning.overlaps(tab.bounding_box(choice))
   }
+}
+
+test "the alarm leaves the middle of every patch in sight" {
+  tab = open_on((844, 390), losing(7))
+  middles = sites.flat_map(site => places_under(site).map(patch_middle))
+  highest = middles.min_by(it => it.y) else panic("the basin is empty")
+  alarm = tab.bounding_box(css(".alarm"))
+  expect alarm.y + alarm.height < tab.bounding_box(css("#pool")).y + pixel_of(tab, highest).y
+}
+
+test "the footer never hides the button that has the focus" {
+  tab = open_on((844, 390), losing(10))
+  tab.focus(css("#pool"))
+  tab.press("tab")
+  while not tab.is_focused("How to play") {
+    expect not tab.bounding_box(css(":focus")).overlaps(tab.bounding_box(css(".panel > footer")))
+    tab.press("tab")
+  }
+}
+
+test "the page can't be scrolled past its end" {
+  screen = (844, 390)
+  tab = open_on(screen, losing(7))
+  tab.scroll_by(css("#pool"), 0.0, 2000.0)
+  page = tab.bounding_box(css("main"))
+  expect (page.y + page.height).round() >= F64(screen.1)
 }
