@@ -38,7 +38,8 @@ test "on every screen, the warning is in sight along with whichever pool is abou
 }
 
 test "the alarm leaves the middle of every patch in sight" {
-  tab = open_on((844, 390), losing(7))
+  set_time_limit(120s)
+  tab = open_on(screens[each(0..screens.size)], losing(7))
   middles = sites.flat_map(site => places_under(site).map(patch_middle))
   highest = middles.min_by(it => it.y) else panic("the basin is empty")
   alarm = tab.bounding_box(css(".alarm"))
@@ -46,7 +47,8 @@ test "the alarm leaves the middle of every patch in sight" {
 }
 
 test "the footer never hides the button that has the focus" {
-  tab = open_on((844, 390), losing(10))
+  set_time_limit(120s)
+  tab = open_on(screens[each(0..screens.size)], losing(10))
   tab.focus(css("#pool"))
   tab.press("tab")
   while not tab.is_focused("How to play") {
@@ -56,7 +58,8 @@ test "the footer never hides the button that has the focus" {
 }
 
 test "the page can't be scrolled past its end" {
-  screen = (844, 390)
+  set_time_limit(120s)
+  screen = screens[each(0..screens.size)]
   tab = open_on(screen, losing(7))
   tab.scroll_by(css("#pool"), 0.0, 2000.0)
   page = tab.bounding_box(css("main"))
