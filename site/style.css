@@ -17,11 +17,14 @@ h2 { margin: 0; font: 500 1.2rem/1.3 var(--font-heading) }
 h2 small { color: var(--muted-foreground); font: 0.85rem var(--font-sans); letter-spacing: 0 }
 
 .panel {
+  /* Without this, its text for screen readers would make the whole page scroll. */
+  position: relative;
   display: flex;
   flex-direction: column;
   gap: 16px;
   padding: 18px 22px 0;
   overflow-y: auto;
+  scroll-padding-bottom: 64px;  /* This keeps the focus clear of the footer. */
   border-left: 1px solid #ffffff14;
 }
 

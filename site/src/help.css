@@ -23,6 +23,6 @@ h2 { outline: none }
 h3 { margin-bottom: 4px; color: var(--foam); font-size: 1rem }
 .rules { display: grid; gap: 4px; padding-left: 1.2em }
 
-@media (max-width: 800px) {
+@media (max-width: 800px), (max-height: 600px) {
   .coach { top: 4px; padding: 4px 12px; font-size: 0.85rem }
 }
