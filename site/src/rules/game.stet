@@ -7,7 +7,7 @@ import ./pool { Pool }
 import ./shore { Shore }
 import ./shrimp { shrimp_in }
 import ./species { Species }
-import ./stone { Shape, Stone, Turns }
+import ./stone { Shape, Stone, Turns, is_under, places_under }
 import ./tide { after_tide, changes_fairly }
 
 pub const last_tide = 24
@@ -97,6 +97,19 @@ pub fn Game.play(edit self, move: Move) -> Bool {
 
   claim if result { @score() == old @score() + shrimp_in(@pool).size }
   claim every place: Hex { changes_fairly(old @pool, @pool, place) }
+
+  // The stone that was picked is laid at the move's site, as it was turned, and no other rock
+  // comes.
+  spec picked = Stone((old @hand)[move.slot].pattern, turns: move.turns)
+  claim if result {
+    every i, place in places_under(move.site) {
+      @pool.patches.get(place)?.ground == picked.patches[i].ground
+    }
+  }
+
+  claim every place, _ in @pool.patches {
+    (old @pool).patches.has(place) or is_under(place, move.site)
+  }
 
   // The stone that's played is replaced by the next from the bag, and the other two stay.
   claim if result { @hand[move.slot] == old @bag[@tides()] and @bag == old @bag }
