@@ -65,3 +65,10 @@ test "the page can't be scrolled past its end" {
   page = tab.bounding_box(css("main"))
   expect (page.y + page.height).round() >= F64(screen.1)
 }
+
+test "a small phone on its side shows the whole pool and the hand" {
+  tab = open_on((667, 375), winning(12))
+  window = BoundingBox { x: 0.0, y: 0.0, width: 667.0, height: 375.0 }
+  expect is_within(tab.bounding_box(css("#pool")), window)
+  expect is_within(tab.bounding_box(css(".hand")), window)
+}
