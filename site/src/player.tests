@@ -27,7 +27,7 @@ pub fn pixel_of(tab: BrowserTab, point: Point) -> Point {
   pixel_in(tab.bounding_box(css("#pool")), point)
 }
 
-fn pixel_in(box: BoundingBox, point: Point) -> Point {
+pub fn pixel_in(box: BoundingBox, point: Point) -> Point {
   Point(box.width, box.height) / 2.0 + point * scale_to_fit(box.width, box.height)
 }
 

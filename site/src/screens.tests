@@ -1,10 +1,12 @@
 // What has to be in sight, whatever the size of the window.
+import random
 import test_tabs { BoundingBox, BrowserTab, css }
-import ./art/layout { patch_middle }
-import ./player { open_pool, pixel_of }
+import ./art/layout { patch_middle, site_middle, site_outline }
+import ./art/point { Point }
+import ./player { open_pool, pixel_in, pixel_of }
 import ./rules/basin { sites }
 import ./rules/game { Record }
-import ./rules/samples { losing, winning }
+import ./rules/samples { first_moves, islands_40, losing, winning }
 import ./rules/stone { places_under }
 
 with test_tabs
@@ -21,7 +23,8 @@ fn open_on(screen: (Int, Int), record: Record) -> BrowserTab {
 }
 
 fn is_within(inner: BoundingBox, outer: BoundingBox) -> Bool {
-  outer.y <= inner.y and inner.y + inner.height <= outer.y + outer.height
+  outer.x <= inner.x <= outer.x + outer.width - inner.width
+    and outer.y <= inner.y <= outer.y + outer.height - inner.height
 }
 
 test "on every screen, the warning is in sight along with whichever pool is about to be chosen" {
@@ -71,4 +74,63 @@ test "a small phone on its side shows the whole pool and the hand" {
   window = BoundingBox { x: 0.0, y: 0.0, width: 667.0, height: 375.0 }
   expect is_within(tab.bounding_box(css("#pool")), window)
   expect is_within(tab.bounding_box(css(".hand")), window)
+}
+
+// Where a point of the picture is in the window.
+fn spot_at(pool: BoundingBox, point: Point) -> BoundingBox {
+  pixel = pixel_in(pool, point)
+  BoundingBox { x: pool.x + pixel.x, y: pool.y + pixel.y, width: 1.0, height: 1.0 }
+}
+
+fn expect_a_move_needs_no_scrolling(tab: BrowserTab, width: Int, height: Int) {
+  tab.resize(width, height)
+  window = BoundingBox { x: 0.0, y: 0.0, width: F64(width), height: F64(height) }
+  pool = tab.bounding_box(css("#pool"))
+  others = tab.bounding_boxes(css(".stage > :not(#pool), .panel > *"))
+  for site in sites {
+    expect site_outline(site, 0.0).all(corner => is_within(spot_at(pool, corner), window))
+    expect not others.any(other => other.overlaps(spot_at(pool, site_middle(site))))
+  }
+
+  footer = tab.bounding_box(css(".panel > footer"))
+  for needed in [
+    css("#score"), css("#tide"), css(".stones button"), css(".tools button"), "Lay stone",
+  ] {
+    for box in tab.bounding_boxes(needed) {
+      expect is_within(box, window) and not box.overlaps(footer)
+    }
+  }
+}
+
+test "a phone on its side shows all that it takes to follow a hint" {
+  set_time_limit(120s)
+  (width, height) = each((640, 360), (667, 375), (760, 360), (844, 390))
+  tab = open_on((width, height), winning(12))
+  tab.click("Hint")
+  expect_a_move_needs_no_scrolling(tab, width, height)
+}
+
+// The smallest, the squarest and the flattest, both sides of each size where the layout changes,
+// and some at random.
+fn wide_windows() -> List<(Int, Int)> {
+  var windows: List<(Int, Int)> = [
+    (640, 360), (640, 639), (1920, 360), (800, 360), (801, 360), (800, 799), (801, 800),
+    (801, 600), (801, 601), (965, 601),
+  ]
+  var rng = random.new(1)
+  for _ in 0..10 {
+    width = rng.between(640, 1100)
+    windows.push((width, rng.between(360, width - 1)))
+  }
+
+  windows
+}
+
+test "any wide window shows all that a move takes, along with a tip, an alarm or a best score" {
+  set_time_limit(240s)
+  tab = open_pool(record: each(winning(0), first_moves(islands_40, 1), losing(9)))
+  tab.store(:local, "best", `[["islands",140]]`)
+  tab.press("up")
+  expect tab.is_visible(css(".coach"))
+  for (width, height) in wide_windows() { expect_a_move_needs_no_scrolling(tab, width, height) }
 }
