@@ -10,7 +10,7 @@
 }
 
 body, main { background: var(--night) }
-main { display: grid; grid-template: 100dvh / minmax(0, 1fr) 380px }
+main { display: grid; grid-template: 100dvh / minmax(0, 1fr) min(380px, 47.5vw) }
 h1 { margin: 0; font-size: 1.75rem; font-weight: 500 }
 h1 em { color: var(--foam) }
 h2 { margin: 0; font: 500 1.2rem/1.3 var(--font-heading) }
@@ -24,7 +24,6 @@ h2 small { color: var(--muted-foreground); font: 0.85rem var(--font-sans); lette
   gap: 16px;
   padding: 18px 22px 0;
   overflow-y: auto;
-  scroll-padding-bottom: 64px;  /* This keeps the focus clear of the footer. */
   border-left: 1px solid #ffffff14;
 }
 
@@ -40,17 +39,26 @@ h2 small { color: var(--muted-foreground); font: 0.85rem var(--font-sans); lette
   background: var(--night);
 }
 
+/* This keeps the focus clear of the footer. */
+.panel > section button { scroll-margin-bottom: 64px }
+
 dialog { background: var(--night) }
 dialog h2 { margin-bottom: 14px; font-size: 1.5rem }
 
-/* On a phone, the pool goes between the score and the rest of the panel. */
-@media (max-width: 800px) {
-  main { display: flex; flex-direction: column; gap: 10px; padding-block: 10px }
+/* A small window needs a small heading, to leave room for the hand. */
+@media (max-width: 800px), (max-height: 450px) {
   h1 { font-size: 1.3rem }
+  hgroup { display: flex; flex-flow: row wrap; align-items: baseline; justify-content: space-between }
+  .panel { gap: 10px; padding: 8px 12px 0 }
+  .panel > header { gap: 4px }
+}
+
+/* On an upright phone, the pool goes between the score and the rest of the panel. */
+@media (max-width: 800px) and (orientation: portrait), (width < 640px) {
+  main { display: flex; flex-direction: column; gap: 10px; padding-block: 10px }
   .stage { height: min(103vw, 90dvh) }
   .panel { display: contents }
   .panel > * { margin-inline: 14px }
-  hgroup { display: flex; flex-flow: row wrap; align-items: baseline; justify-content: space-between }
   .panel > footer { position: static }
-  .panel > header { order: -1; gap: 4px }
+  .panel > header { order: -1 }
 }

@@ -16,10 +16,17 @@ claim never uses session.hover except [stage.follow]
 var is_choosing_pool = false
 var is_reading_rules = false
 
+// In a short window, reaching the ending's buttons scrolls the score out of sight.
+task scroll_panel_back {
+  restart on session.game.is_over()
+
+  Window.scroll("panel", 0, 0)
+}
+
 view Page() {
   <main class="dark" on.keydown={keyboard.handle(event)}>
     <Stage/>
-    <div class="panel">
+    <div id="panel" class="panel">
       <Heading/>
       if session.game.is_over() {
         <Ending/>

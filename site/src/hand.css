@@ -18,6 +18,6 @@
 .stones button[aria-pressed="true"] { border-color: var(--foam); background: #12455e; color: white }
 .stones canvas { width: 80px; height: 80px }
 
-@media (max-width: 800px) {
+@media (max-width: 800px), (max-height: 450px) {
   .stones canvas { width: 60px; height: 60px }
 }

@@ -26,3 +26,8 @@ h3 { margin-bottom: 4px; color: var(--foam); font-size: 1rem }
 @media (max-width: 800px), (max-height: 600px) {
   .coach { top: 4px; padding: 4px 12px; font-size: 0.85rem }
 }
+
+/* Even three lines of this end above the middles of the top sites. */
+@media (max-height: 450px) {
+  .coach { padding-block: 2px; font-size: 0.8rem; line-height: 1.2 }
+}

@@ -7,12 +7,13 @@ import ./rules/game { Move, Record }
 import ./rules/hex { Hex }
 import ./rules/stone { places_under }
 
-pub fn open_pool(record: Record = Record { shore: :cradle, seed: 1 }) -> BrowserTab {
-  open_with_saved(json.encode(record))
+pub fn open_pool(record: Record = Record { shore: :cradle, seed: 1 }, has_touch_screen: Bool = false) -> BrowserTab {
+  open_with_saved(json.encode(record), has_touch_screen: has_touch_screen)
 }
 
-pub fn open_with_saved(text: Str?) -> BrowserTab {
+pub fn open_with_saved(text: Str?, has_touch_screen: Bool = false) -> BrowserTab {
   tab = open_blank_tab()
+  if has_touch_screen { tab.add_touch_screen() }
   tab.set_frame_rate(2)
   tab.store(:local, "game", text)
   tab.visit("/")

@@ -105,9 +105,22 @@ fn expect_a_move_needs_no_scrolling(tab: BrowserTab, width: Int, height: Int) {
 test "a phone on its side shows all that it takes to follow a hint" {
   set_time_limit(120s)
   (width, height) = each((640, 360), (667, 375), (760, 360), (844, 390))
-  tab = open_on((width, height), winning(12))
+  tab = open_pool(record: winning(12), has_touch_screen: each(false, true))
+  tab.resize(width, height)
   tab.click("Hint")
   expect_a_move_needs_no_scrolling(tab, width, height)
+}
+
+test "a move still needs no scrolling after an ending or a dialog" {
+  set_time_limit(120s)
+  tab = open_pool(record: losing(10), has_touch_screen: true)
+  tab.resize(640, 360)
+  tab.scroll_by(css(".panel"), 0.0, 150.0)
+  tab.click(each("Undo", "Try again"))
+  tab.press("up")
+  expect_a_move_needs_no_scrolling(tab, 640, 360)
+  for button in ["How to play", "Back to the pool", "New pool", "Cancel"] { tab.click(button) }
+  expect_a_move_needs_no_scrolling(tab, 640, 360)
 }
 
 // The smallest, the squarest and the flattest, both sides of each size where the layout changes,
@@ -115,7 +128,7 @@ test "a phone on its side shows all that it takes to follow a hint" {
 fn wide_windows() -> List<(Int, Int)> {
   var windows: List<(Int, Int)> = [
     (640, 360), (640, 639), (1920, 360), (800, 360), (801, 360), (800, 799), (801, 800),
-    (801, 600), (801, 601), (965, 601),
+    (801, 450), (801, 451), (801, 600), (801, 601), (965, 601),
   ]
   var rng = random.new(1)
   for _ in 0..10 {
