@@ -1,5 +1,5 @@
 import random
-import test_tabs { css }
+import test_tabs { BrowserTab, css }
 import ./player { aim_at, look_at_stone, open_pool, saved_record, tap_site, text_of }
 import ./rules/game { Game, Move }
 import ./rules/hint { suggest }
@@ -129,4 +129,16 @@ test "however a stone was aimed, Escape shows the pool as it stands again" {
   expect text_of(tab, ".outlook") != standing
   for key in ["escape", "enter"] { tab.press(key) }
   expect text_of(tab, ".outlook") == standing and saved_record(tab) == losing(6)
+}
+
+// Without a detail, `fire_event` would imitate a real mouse.
+fn send_bare_click(tab: BrowserTab) { tab.fire_event(css("#pool"), "click", detail: "0") }
+
+test "a click that no pointer made lays the stone that's aimed" {
+  tab = open_pool()
+  send_bare_click(tab)
+  expect text_of(tab, "#tide") == "0 of 24"
+  tab.press("left")
+  send_bare_click(tab)
+  expect text_of(tab, "#tide") == "1 of 24" and look_at_stone(tab, Hex(-1, 0)) == ".#s#..."
 }
