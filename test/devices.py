@@ -59,6 +59,19 @@ class Devices(unittest.TestCase):
     def test_so_does_a_pen_that_is_sensed_just_before_it_lands(self):
         self.expect_two_taps_to_lay("mouseMoved", "mousePressed", "mouseReleased")
 
+    def test_each_kind_of_bare_click_lays_the_stone_that_is_aimed(self):
+        self.open_pool()
+        kinds = ["Event", "MouseEvent", "PointerEvent"]
+        clicks = ["click()"] + [f"dispatchEvent(new {it}('click', {{bubbles: true}}))" for it in kinds]
+        for tides, click in enumerate(clicks):
+            self.tab.evaluate(f"document.querySelector('#pool').{click}")
+            self.tab.send("Input.dispatchKeyEvent", type="keyDown", key="h")
+            self.assertTrue(becomes_true(lambda: self.has("#pool.aiming")))
+            self.assertEqual(self.tide(), f"{tides} of 24")
+            self.tab.evaluate(f"document.querySelector('#pool').{click}")
+            self.tab.wait_for_frames()
+            self.assertEqual(self.tide(), f"{tides + 1} of 24")
+
     def pictures(self):
         return self.tab.evaluate("[...document.querySelectorAll('canvas')].map(c => c.toDataURL())")
 

@@ -115,17 +115,20 @@ test "on any control, Enter that's held does no more to the game than one press"
   expect saved_record(tab) == pressed_once
 }
 
-test "however a stone was aimed, Escape shows the pool as it stands again" {
-  set_time_limit(120s)
-  tab = open_pool(record: losing(6))
-  standing = text_of(tab, ".outlook")
-  match each("arrow", "hint", "mouse", "tap") {
+fn aim_by(tab: BrowserTab, means: Str) {
+  match means {
     "arrow" => tab.press("up")
     "hint" => tab.press("h")
     "mouse" => aim_at(tab, Hex(1, 1))
     else => tap_site(tab, Hex(1, 1))
   }
+}
 
+test "however a stone was aimed, Escape shows the pool as it stands again" {
+  set_time_limit(120s)
+  tab = open_pool(record: losing(6))
+  standing = text_of(tab, ".outlook")
+  aim_by(tab, each("arrow", "hint", "mouse", "tap"))
   expect text_of(tab, ".outlook") != standing
   for key in ["escape", "enter"] { tab.press(key) }
   expect text_of(tab, ".outlook") == standing and saved_record(tab) == losing(6)
@@ -141,4 +144,21 @@ test "a click that no pointer made lays the stone that's aimed" {
   tab.press("left")
   send_bare_click(tab)
   expect text_of(tab, "#tide") == "1 of 24" and look_at_stone(tab, Hex(-1, 0)) == ".#s#..."
+}
+
+test "however a stone was aimed, a bare click does just what Enter does" {
+  set_time_limit(120s)
+  means = each("arrow", "hint", "mouse", "tap")
+  outcomes = [true, false].map(is_by_enter => {
+    tab = open_pool(record: losing(6))
+    aim_by(tab, means)
+    if is_by_enter { tab.press_in(css("#pool"), "enter") } else { send_bare_click(tab) }
+
+    expect text_of(tab, "#tide") == "7 of 24"
+    outcome = (saved_record(tab), tab.screen())
+    tab.close()
+    outcome
+  })
+
+  expect outcomes[0] == outcomes[1]
 }

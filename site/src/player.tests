@@ -7,7 +7,10 @@ import ./rules/game { Move, Record }
 import ./rules/hex { Hex }
 import ./rules/stone { places_under }
 
-pub fn open_pool(record: Record = Record { shore: :cradle, seed: 1 }, has_touch_screen: Bool = false) -> BrowserTab {
+pub fn open_pool(
+  record: Record = Record { shore: :cradle, seed: 1 },
+  has_touch_screen: Bool = false,
+) -> BrowserTab {
   open_with_saved(json.encode(record), has_touch_screen: has_touch_screen)
 }
 

@@ -43,6 +43,13 @@ fn follow(event: PointerEvent) {
   if not event.touch and not event.pen { session.hover(site_under(event)) }
 }
 
+// A click that no pointer made, as a screen reader's may be, has a count of 0 and no real position.
+fn click(event: PointerEvent) {
+  claim if event.click_count == 0 { session.lay called } else { session.press called }
+
+  session.press(site_under(event))
+}
+
 // A key may still be down from pressing Hint, which gives the pool the focus.
 fn lay_by_key(event: KeyEvent) {
   if not event.repeat { session.lay() }
@@ -60,7 +67,7 @@ pub view Stage() {
       on.pointerdown={follow(event)}
       on.pointermove={follow(event)}
       on.pointerleave={session.stop_hovering()}
-      on.click={session.press(site_under(event))}
+      on.click={click(event)}
       on.keydown.enter={lay_by_key(event)}
       on.keydown.space.prevent={lay_by_key(event)}
       on.contextmenu.prevent={session.turn(1)}
