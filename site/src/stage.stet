@@ -43,11 +43,12 @@ fn follow(event: PointerEvent) {
   if not event.touch and not event.pen { session.hover(site_under(event)) }
 }
 
-// A click that no pointer made, as a screen reader's may be, has a count of 0 and no real position.
+// A click that no pointer made, as a screen reader's may be, has no real position. Its count is
+// 0, or missing altogether in a plain Event.
 fn click(event: PointerEvent) {
-  claim if event.click_count == 0 { session.lay called } else { session.press called }
+  claim if event.click_count > 0 { session.press called } else { session.lay called }
 
-  session.press(site_under(event))
+  if event.click_count > 0 { session.press(site_under(event)) } else { session.lay() }
 }
 
 // A key may still be down from pressing Hint, which gives the pool the focus.
