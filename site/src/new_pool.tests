@@ -30,7 +30,7 @@ test "by keyboard the warning comes first, so a second Enter doesn't end the gam
 
 test "today's stones come from the date, and others don't" {
   // The page's clock starts on 1 March 2027, which is day 20878.
-  todays = `{"shore":"chase","seed":20878,"moves":[]}`
+  todays = `{"shore":"chase","seed":20878,"moves":[],"waiting":[]}`
   tab = open_pool()
   tab.click("New pool")
   choose(tab, "The Chase")

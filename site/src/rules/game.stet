@@ -126,8 +126,9 @@ pub fn Game.play(edit self, move: Move) -> Bool {
   true
 }
 
-// All that it takes to play a game over again.
-pub data Record { shore: Shore, seed: Int, moves: List<Move> = [] }
+// All that it takes to play a game over again. Moves that were taken back are `waiting`, in the
+// order in which they'd be redone.
+pub data Record { shore: Shore, seed: Int, moves: List<Move> = [], waiting: List<Move> = [] }
 pub Record is Json
 
 // It stops at a move that isn't allowed, which only a damaged record has.

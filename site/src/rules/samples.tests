@@ -54,6 +54,10 @@ pub fn first_moves(record: Record, count: Int) -> Record {
   Record { ..record, moves: record.moves[..count] }
 }
 
+pub fn taken_back_to(record: Record, tide: Int) -> Record {
+  Record { ..record, moves: record.moves[..tide], waiting: record.moves[tide..] }
+}
+
 fn record_of(shore: Shore, seed: Int, written: [(Int, Int, Int, Int)]) -> Record {
   moves = written.map(((slot, turns, q, r)) => Move { slot, turns, site: Hex(q, r) })
   Record { shore, seed, moves }

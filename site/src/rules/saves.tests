@@ -2,7 +2,7 @@
 // that people have in progress. They're written out, since the model shares the game's shuffler.
 import json
 import ./game { Game, Record }
-import ./samples { chase_39, cradle_79, first_moves, islands_0, islands_40 }
+import ./samples { chase_39, cradle_79, first_moves, islands_0, islands_40, taken_back_to }
 import ./species { Species }
 
 fn covers(game: Game) -> List<Int> { Species.all.map(species => game.pool.cover(species)) }
@@ -14,6 +14,13 @@ test "a save's text is read as the same pool, seed and moves" {
   expect json.decode<Record>(islands) == first_moves(islands_40, 1)
   chase = `{"shore":"chase","seed":987654321,"moves":[{"slot":0,"turns":2,"site":{"q":1,"r":-2}}]}`
   expect json.decode<Record>(chase) == first_moves(chase_39, 1)
+}
+
+test "a save's waiting moves are read in the order in which they'd be redone" {
+  first = `{"slot":0,"turns":3,"site":{"q":1,"r":1}}`
+  second = `{"slot":2,"turns":2,"site":{"q":2,"r":0}}`
+  text = `{"shore":"cradle","seed":20879,"moves":[],"waiting":[` + "{first},{second}]}"
+  expect json.decode<Record>(text) == taken_back_to(first_moves(cradle_79, 2), 0)
 }
 
 test "a game that was saved in the Cradle still plays out the same" {
