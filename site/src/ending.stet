@@ -27,6 +27,9 @@ pub view Ending() {
         if time_lapse.is_playing { "Stop watching" } else { "Watch it grow" }
       </button>
       <button on.click={session.undo()}><Icon name={icons.undo_2}/>"Undo"</button>
+      <button disabled={not session.can_redo} on.click={session.redo()}>
+        <Icon name={icons.redo_2}/>"Redo"
+      </button>
     </div>
   </section>
 }

@@ -1,5 +1,6 @@
 .hand { display: grid; gap: 8px }
 .stones, .tools { display: grid; grid-auto-flow: column; grid-auto-columns: 1fr; gap: 8px }
+.tools button { gap: 4px; padding-inline: 0; font-size: 0.875rem }
 
 .stones button {
   display: grid;

@@ -32,6 +32,9 @@ pub view Hand() {
       <button disabled={session.game.tides() == 0} on.click={session.undo()}>
         <Icon name={icons.undo_2}/>"Undo"
       </button>
+      <button disabled={not session.can_redo} on.click={session.redo()}>
+        <Icon name={icons.redo_2}/>"Redo"
+      </button>
     </div>
   </section>
 }

@@ -90,6 +90,10 @@ pub view HowToPlay(on.close) {
       "Click to lay a stone, and right-click to turn it. Or aim with the arrow keys, and press Enter. "
       "On a touch screen, tap once to aim and again to lay."
     </p>
+    <p>
+      "Undo takes back a move, and Try again takes back every move. "
+      "Redo, or Shift+U, brings them back one at a time, until you lay a stone yourself or choose a new pool."
+    </p>
     <details>
       <summary>"All the keys"</summary>
       <shortcuts.Sheet commands={keyboard.commands}/>

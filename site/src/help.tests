@@ -19,3 +19,11 @@ test "keys don't reach the game while the rules are open" {
   tab.press("escape")
   expect not tab.is_visible("Back to the pool") and text_of(tab, "#tide") == "2 of 24"
 }
+
+test "the rules tell of Redo, and list its key" {
+  tab = open_pool()
+  tab.click("How to play")
+  expect tab.has_text(css("dialog p"), "Redo, or Shift+U, brings them back")
+  tab.click("All the keys")
+  expect tab.has_text(css("dialog dl"), "Redo")
+}

@@ -7,7 +7,7 @@ import ./rules/game { Slot }
 import ./rules/hex { Hex }
 import ./session
 
-pub type Deed = pick(Slot) | turn(Int) | aim(Point) | stop_aiming | undo | hint
+pub type Deed = pick(Slot) | turn(Int) | aim(Point) | stop_aiming | undo | redo | hint
 
 pub const commands: List<Command<Deed>> = [
   Command { id: :pick(0), label: "First stone", keys: "1" },
@@ -16,6 +16,7 @@ pub const commands: List<Command<Deed>> = [
   Command { id: :turn(1), label: "Turn", keys: "r" },
   Command { id: :turn(-1), label: "Turn back", keys: "shift+r" },
   Command { id: :undo, label: "Undo", keys: "u" },
+  Command { id: :redo, label: "Redo", keys: "shift+u" },
   Command { id: :hint, label: "Hint", keys: "h" },
   Command { id: :aim(Point(-1.0, 0.0)), label: "Aim left", keys: "left" },
   Command { id: :aim(Point(1.0, 0.0)), label: "Aim right", keys: "right" },
@@ -34,6 +35,7 @@ pub fn handle(event: KeyEvent) {
     :aim(direction) => aim(direction)
     :stop_aiming => session.hold(none)
     :undo => session.undo()
+    :redo => session.redo()
     :hint => session.show_hint()
   }
 

@@ -3,7 +3,7 @@ import test_tabs { BrowserTab, css }
 import ./player { aim_at, look_at_stone, open_pool, saved_record, tap_site, text_of }
 import ./rules/game { Game, Move }
 import ./rules/hint { suggest }
-import ./rules/samples { cradle_79, first_moves, losing }
+import ./rules/samples { cradle_79, first_moves, losing, taken_back_to }
 import ./rules/shore { Shore }
 
 with test_tabs
@@ -95,7 +95,7 @@ test "the arrow keys can reach every open site" {
 
 test "on any control, Enter that's held does no more to the game than one press" {
   set_time_limit(120s)
-  tab = open_pool(record: losing(3))
+  tab = open_pool(record: taken_back_to(losing(6), 3))
   tab.press("up")
   tab.focus(
     each(
@@ -105,6 +105,7 @@ test "on any control, Enter that's held does no more to the game than one press"
       "Turn",
       "Hint",
       "Undo",
+      "Redo",
       "How to play",
       "New pool",
     )

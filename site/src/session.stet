@@ -5,6 +5,7 @@ import ./rules/forecast { Forecast }
 import ./rules/game { Move, Record, Slot, hand_size }
 import ./rules/hex { Hex }
 import ./rules/hint { suggest }
+import ./rules/history
 import ./rules/rewards { keep_best }
 import ./rules/shore { Shore }
 import ./rules/stone { Turns }
@@ -15,6 +16,7 @@ var first_record = Record { shore: :cradle, seed: todays_seed() }
 live saved = storage.slot("game", @first_record, on.outside_change: put_down())
 pub live record = @saved.value
 pub live game = @record.replay()
+pub live can_redo = history.next_move(@record) is not none
 
 live best_scores = storage.slot("best", Map<Shore, Int>())
 
@@ -73,20 +75,29 @@ pub fn turn(sixths: Int) { @turns[@slot] = (@turns[@slot] + sixths).floor_mod(6)
 
 pub fn lay() {
   move = @planned_move else return
-  save_moves(@record.moves[..@game.tides()] + [move])
-  @turns[move.slot] = 0
-  hold(none)
-  if @game.is_won() { save_best(@record) }
+  @saved.set(history.with_new_move(@record, move))
+  finish_move(move)
 }
 
 // The stone comes back to the hand, turned as it was.
 pub fn undo() {
-  played = @record.moves[..@game.tides()]
-  move = played.last() else return
-  save_moves(played[..played.size - 1])
+  if @game.tides() == 0 { return }
+  move = @saved.change(it => history.undo(edit it)) else return
   @slot = move.slot
   @turns[move.slot] = move.turns
   hold(none)
+}
+
+pub fn redo() {
+  if not @can_redo { return }
+  move = @saved.change(it => history.redo(edit it)) else return
+  finish_move(move)
+}
+
+fn finish_move(move: Move) {
+  @turns[move.slot] = 0
+  hold(none)
+  if @game.is_won() { save_best(@record) }
 }
 
 pub fn start(shore: Shore, uses_todays_stones: Bool) {
@@ -96,15 +107,13 @@ pub fn start(shore: Shore, uses_todays_stones: Bool) {
 }
 
 pub fn start_again() {
-  save_moves([])
+  @saved.change(it => history.undo_all(edit it))
   put_down()
 }
 
 pub fn best_score(shore: Shore) -> Int? { @best_scores.value.get(shore) }
 
 fn save_best(finished: Record) { @best_scores.change(it => keep_best(edit it, finished)) }
-
-fn save_moves(moves: [Move]) { @saved.set(Record { ..@record, moves }) }
 
 fn put_down() {
   @slot = 0

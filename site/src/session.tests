@@ -2,7 +2,7 @@ import test_tabs
 import ./player {
   click_site, look_at_stone, open_pool, open_with_saved, play, saved_record, tap_site, text_of,
 }
-import ./rules/samples { chase_39, cradle_79, first_moves, islands_40, winning }
+import ./rules/samples { chase_39, cradle_79, first_moves, islands_40, taken_back_to, winning }
 
 with test_tabs
 
@@ -24,7 +24,7 @@ test "Undo and Try again keep the pool, its deal and its best score" {
   play(tab, chase_39.moves[23..])
   expect saved_record(tab) == chase_39
   for _ in 0..2 { tab.click("Undo") }
-  expect saved_record(tab) == first_moves(chase_39, 22)
+  expect saved_record(tab) == taken_back_to(chase_39, 22)
   expect text_of(tab, "#shore, #score") == "The Chase · best 39 | 26"
 
   // Both stones are back in the hand as they were turned, and having used Undo costs nothing.
@@ -33,7 +33,7 @@ test "Undo and Try again keep the pool, its deal and its best score" {
   click_site(tab, chase_39.moves[23].site)
   expect saved_record(tab) == chase_39 and text_of(tab, "#score") == "39"
   tab.click("Try again")
-  expect saved_record(tab) == first_moves(chase_39, 0)
+  expect saved_record(tab) == taken_back_to(chase_39, 0)
   expect text_of(tab, "#shore, #score") == "The Chase · best 39 | 0"
 }
 
