@@ -2,6 +2,7 @@
 import browser
 import widgets/dialog
 import ./art/stones { draw_small_pool }
+import ./rules/history { has_moves_to_lose }
 import ./rules/shore { Shore }
 import ./session
 
@@ -11,7 +12,7 @@ pub view NewPool(on.close) {
   <dialog.Dialog aria-label="Choose a pool" on.close={on.close()}>
     <div class="heading">
       <h2>"Choose a pool"</h2>
-      if session.game.tides() > 0 and not session.game.is_over() {
+      if has_moves_to_lose(session.record) {
         <p class="warning" tabindex="-1" autofocus>"This ends the game that you're playing."</p>
       }
     </div>

@@ -1,7 +1,7 @@
 import test_tabs { BrowserTab, css, open_blank_tab, wait }
 import ./player { click_site, look_at_stone, open_pool, saved_record, text_of }
 import ./rules/hex { Hex }
-import ./rules/samples { winning }
+import ./rules/samples { losing, winning }
 
 with test_tabs
 
@@ -26,6 +26,36 @@ test "by keyboard the warning comes first, so a second Enter doesn't end the gam
   expect saved_record(tab) == winning(3) and tab.is_focused(css("dialog .warning"))
   for key in ["tab", "enter"] { tab.press(key) }
   expect text_of(tab, "#shore, #tide") == "The Cradle | 0 of 24"
+}
+
+fn new_pool_warns(tab: BrowserTab) -> Bool {
+  tab.click("New pool")
+  warns = tab.is_visible("This ends the game that you're playing.")
+  tab.click("Cancel")
+  warns
+}
+
+test "a lost game gets the warning, and still does while Try again has left its moves waiting" {
+  set_time_limit(120s)
+  tab = open_pool(record: losing(10))
+  expect new_pool_warns(tab)
+  tab.click("Try again")
+  expect text_of(tab, "#score, #tide, .stones button") == "0 | 0 of 24 | Cove | Neck | Slab"
+  expect new_pool_warns(tab)
+  for _ in 0..10 { tab.click("Redo") }
+  expect text_of(tab, "#shore, #score, .ending h2") == "The Cradle | 16 | Sea mat died out"
+}
+
+test "a win gets no warning until it's undone, and a new pool has no moves waiting" {
+  set_time_limit(120s)
+  tab = open_pool(record: winning(24))
+  expect not new_pool_warns(tab)
+  tab.click("Undo")
+  expect text_of(tab, "#score, #tide") == "72 | 23 of 24" and new_pool_warns(tab)
+  tab.click("New pool")
+  choose(tab, "The Chase")
+  expect tab.is_disabled("Redo") and not new_pool_warns(tab)
+  expect saved_record(tab).waiting.is_empty()
 }
 
 test "today's stones come from the date, and others don't" {

@@ -36,3 +36,9 @@ pub fn redo(edit record: Record) -> Move? {
 pub fn with_new_move(record: Record, move: Move) -> Record {
   Record { ..record, moves: record.moves[..record.replay().tides()] + [move], waiting: [] }
 }
+
+// Whether a new pool would throw away moves that the player may still want.
+pub fn has_moves_to_lose(record: Record) -> Bool {
+  game = record.replay()
+  not game.is_won() and (game.tides() > 0 or next_move(record) is not none)
+}
