@@ -133,10 +133,37 @@ pub Record is Json
 
 // It stops at a move that isn't allowed, which only a damaged record has.
 pub fn Record.replay(self) -> Game {
+  claim identical(result, game_after(@shore, @seed, @moves))
+  claim if @moves.get(result.tides()) is some(refused) { not result.allows(refused.site) }
+
   var game = Game(@shore, @seed)
-  for move in @moves {
+  for i, move in @moves {
+    invariant game.tides() == i and identical(game, game_after(@shore, @seed, @moves[..i]))
+
+    proof a_refusal_ends_the_replay(@shore, @seed, @moves, i + 1)
     if not game.play(move) { break }
   }
 
   game
+}
+
+// A move is only tried if all those before it were allowed.
+spec fn game_after(shore: Shore, seed: Int, moves: [Move]) -> Game {
+  claim result.tides() <= moves.size
+
+  move = moves.last() else return Game(shore, seed)
+  var game = game_after(shore, seed, moves[..moves.size - 1])
+  if game.tides() == moves.size - 1 { _ = game.play(move) }
+  game
+}
+
+proof fn a_refusal_ends_the_replay(shore: Shore, seed: Int, moves: [Move], count: Int) {
+  require 0 <= count <= moves.size
+
+  spec stopped = game_after(shore, seed, moves[..count])
+  claim if stopped.tides() < count { identical(game_after(shore, seed, moves), stopped) }
+
+  if count < moves.size {
+    a_refusal_ends_the_replay(shore, seed, moves[..moves.size - 1], count)
+  }
 }
