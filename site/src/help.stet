@@ -21,7 +21,7 @@ const first_tips: List<Text> = [
 
 // The outlook has the same warning, but on a phone that can be out of sight.
 pub view Coach() {
-  if warning_for(session.forecast) is some(warning) {
+  if session.forecast.raises_alarm() and warning_for(session.forecast) is some(warning) {
     <p class="coach alarm" aria-hidden="true">{warning}</p>
   } else if first_tips.get(session.game.tides()) is some(tip) {
     <p class="coach">{tip}</p>

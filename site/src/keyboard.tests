@@ -38,7 +38,7 @@ test "a hint aims a stone that helps, and comes back after the mouse has crossed
   tab.click("Hint")
   aim_at(tab, Hex(3, -1))
   aim_at(tab, Hex(4, -1))
-  expect text_of(tab, "#tide, .outlook p") == "6 of 24 | All three would live to tide 10."
+  expect text_of(tab, "#tide, .outlook p") == "6 of 24 | All three would live to tide 14."
   tab.click("Lay stone")
   expect text_of(tab, "#tide") == "7 of 24"
 }

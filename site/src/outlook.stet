@@ -27,7 +27,11 @@ pub view Outlook() {
         </li>
       }
     </ol>
-    <p role="status" class.loss={@warning is not none}>
+    <p
+      role="status"
+      class.death={@warning is not none}
+      class.loss={session.forecast.raises_alarm()}
+    >
       {@warning else "All three would live to tide {session.game.tides() + @coming.size}."}
     </p>
   </section>

@@ -1,4 +1,4 @@
-import test_tabs { wait }
+import test_tabs { css, wait }
 import ./art/layout { corner_point, patch_middle }
 import ./art/point { Point }
 import ./player { aim_at, click_site, color_at, look_at_point, open_pool, play, text_of }
@@ -16,6 +16,15 @@ test "the outlook warns of a crust that's about to die out" {
   expect text_of(tab, ".outlook li small") == "Tide 8 | Tide 9 | Tide 10"
 }
 
+test "the panel tells of a death in five tides, and the alarm waits until it's four" {
+  tab = open_pool(record: losing(5))
+  expect text_of(tab, ".outlook b") == "1 | 3 | 3 | 0 | 0"
+  expect text_of(tab, ".outlook p") == "Sea mat would die out in 5 tides!"
+  expect tab.count(css(".alarm, .outlook p.loss")) == 0
+  play(tab, losing(6).moves[5..])
+  expect tab.texts(css(".alarm, .outlook p.loss")) == ["Sea mat would die out in 4 tides!"; 2]
+}
+
 test "aiming shows an arrow where sponge would grow onto the new stone" {
   tab = open_pool()
   aim_at(tab, Hex(-1, 0))
@@ -27,11 +36,11 @@ test "the outlook compares the aimed stone with the pool as it stands, and comes
   tab = open_pool()
   play(tab, winning(6).moves)
   expect text_of(tab, ".outlook h2") == "Shrimp ahead as the pool stands"
-  expect text_of(tab, ".outlook b") == "10 | 6 | 1 | 1"
+  expect text_of(tab, ".outlook b") == "10 | 6 | 1 | 1 | 1 | 1 | 1 | 0"
   aim_at(tab, Hex(2, 0))
   expect text_of(tab, ".outlook h2") == "Shrimp ahead with this stone"
-  expect text_of(tab, ".outlook b") == "11 +1 | 6 | 1 | 1"
-  expect text_of(tab, ".outlook p") == "All three would live to tide 10."
+  expect text_of(tab, ".outlook b") == "11 +1 | 6 | 1 | 1 | 1 | 1 | 1 | 0"
+  expect text_of(tab, ".outlook p") == "All three would live to tide 14."
   play(tab, winning(7).moves[6..])
   expect text_of(tab, ".scoreboard dd") == "26 | 11 | 7 of 24"
 }
@@ -51,5 +60,5 @@ test "the outlook shows a stone that would cost shrimp" {
   laid = [Hex(2, -1), Hex(1, -1), Hex(2, -2), Hex(3, -2), Hex(2, -3), Hex(1, 1)]
   for site in laid { click_site(tab, site) }
   aim_at(tab, Hex(1, -2))
-  expect text_of(tab, ".outlook b") == "6 | 6 | 4 +1 | 1 −1"
+  expect text_of(tab, ".outlook b") == "6 | 6 | 4 +1 | 1 −1 | 0 −3 | 0 | 0 | 0"
 }

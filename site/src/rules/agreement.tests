@@ -70,16 +70,20 @@ test "in every pool, any moves do just what they do in the model" (seed: Int) {
 
 fn expect_it_comes_true(forecast: Forecast, take model: Model) {
   tides_so_far = model.shrimp_by_tide.size
-  for _ in 0..4 {
-    if not model.is_over() { model.bring_tide() }
+  var pools = List<Map<Spot, Cell>>()
+  while pools.size < 8 and not model.is_over() {
+    model.bring_tide()
+    pools.push(model.cells)
   }
 
+  expect forecast.pools.map(cells_of) == pools
+  expect forecast.raises_alarm() == (model.is_lost() and pools.size <= 4)
   expect forecast.shrimp_by_tide == model.shrimp_by_tide[tides_so_far..]
   expect forecast.doomed == Species.all.filter(species => model.cover(letter_of(species)) == 0)
   expect forecast.least_cover == "scm".bytes.map(crust => model.cover(crust)).min()
 }
 
-test "all four tides of a forecast come true in the model, with a stone or without" {
+test "all eight tides of a forecast come true in the model, with a stone or without" {
   set_time_limit(120s)
   (shore, seed) = (each(Shore.cradle, Shore.islands, Shore.chase), each(1..=4))
   var game = Game(shore, seed), model = Model(shore.name, seed), rng = random.new(seed)

@@ -19,3 +19,14 @@ test "a forecast stops where the game would" {
   expect Forecast(losing(7).replay(), none).shrimp_by_tide == [3, 0, 0]
   expect Forecast(losing(10).replay(), none) == Forecast {}
 }
+
+test "a forecast covers eight tides" {
+  expect Forecast(winning(0).replay(), none).shrimp_by_tide == [1, 1, 3, 1, 3, 1, 3, 3]
+}
+
+test "a death raises the alarm at four tides, and not at five" {
+  (early, late) = (Forecast(losing(5).replay(), none), Forecast(losing(6).replay(), none))
+  expect early.doomed == [:sea_mat] and early.pools.size == 5 and not early.raises_alarm()
+  expect late.doomed == [:sea_mat] and late.pools.size == 4 and late.raises_alarm()
+  expect not Forecast(winning(22).replay(), none).raises_alarm()
+}

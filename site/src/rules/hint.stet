@@ -5,13 +5,15 @@ import ./game { Game, Move, hand_size }
 import ./hex { Hex }
 import ./stone { Stone }
 
+const hint_tides = 4
+
 pub fn suggest(game: Game) -> Move? {
   claim if result is some(move) { game.allows(move.site) }
   claim if result is none {
     every site: Hex { not game.allows(site) }
   }
 
-  distinct_moves(game).max_by(move => merit(Forecast(game, move)))
+  distinct_moves(game).max_by(move => merit(Forecast(game, move, tides: hint_tides)))
 }
 
 // Staying alive comes first. After that it's shrimp, and room for the weakest crust until it's

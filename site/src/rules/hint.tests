@@ -13,3 +13,11 @@ test "a hint saves a crust that would otherwise die" {
   expect Forecast(game, none).doomed == [:sea_mat]
   expect Forecast(game, suggest(game)).doomed.is_empty()
 }
+
+test "the hints are those that a forecast of four tides gave" {
+  set_time_limit(120s)
+  var game = Game(:cradle, 1)
+  while suggest(game) is some(move) { expect game.play(move) }
+  expect game.shrimp_by_tide
+    == [1, 1, 3, 2, 6, 6, 4, 2, 8, 6, 5, 5, 1, 3, 5, 7, 6, 8, 5, 7, 5, 5, 6, 8]
+}
