@@ -2,6 +2,7 @@
 import random
 import ./forecast { Forecast }
 import ./game { Game, Move, Record }
+import ./glimpse { glimpse_of }
 import ./hex { Hex }
 import ./model { Cell, Model, Spot }
 import ./pool { Pool }
@@ -83,17 +84,51 @@ fn expect_it_comes_true(forecast: Forecast, take model: Model) {
   expect forecast.least_cover == "scm".bytes.map(crust => model.cover(crust)).min()
 }
 
-test "all eight tides of a forecast come true in the model, with a stone or without" {
-  set_time_limit(120s)
+// Plays four games in each pool, and calls `check` before each move.
+fn at_each_random_move(check: fn(Game, Move, Model)) {
   (shore, seed) = (each(Shore.cradle, Shore.islands, Shore.chase), each(1..=4))
   var game = Game(shore, seed), model = Model(shore.name, seed), rng = random.new(seed)
   while not model.is_over() {
     move = any_move(edit rng)
     if not game.allows(move.site) { continue }
-    expect_it_comes_true(Forecast(game, none), model)
-    model.lay(move.slot, move.turns, (move.site.q, move.site.r))
-    expect_it_comes_true(Forecast(game, move), model)
+    check(game, move, model)
+    model = with_laid(model, move)
     model.bring_tide()
     expect game.play(move)
   }
+}
+
+fn with_laid(take model: Model, move: Move) -> Model {
+  model.lay(move.slot, move.turns, (move.site.q, move.site.r))
+  model
+}
+
+test "all eight tides of a forecast come true in the model, with a stone or without" {
+  set_time_limit(120s)
+  at_each_random_move((game, move, model) => {
+    expect_it_comes_true(Forecast(game, none), model)
+    expect_it_comes_true(Forecast(game, move), with_laid(model, move))
+  })
+}
+
+fn expect_the_same_glimpses(game: Game, move: Move, take without: Model) {
+  var with_stone = with_laid(without, move)
+  for wanted in 1..=8 {
+    if not with_stone.is_over() {
+      with_stone.bring_tide()
+      without.bring_tide()
+    }
+
+    glimpse = glimpse_of(game, Forecast(game, move), wanted) else panic("there's no glimpse")
+    changed =
+      without.cells.keys().filter(it => without.cells[it].crust != with_stone.cells[it].crust)
+    expect game.tides() + glimpse.tides_ahead == with_stone.shrimp_by_tide.size
+    expect cells_of(glimpse.pool) == with_stone.cells
+    expect glimpse.changed.map(it => (it.q, it.r)).sorted() == changed.sorted()
+  }
+}
+
+test "every glimpse has the model's pool, and its changed patches" {
+  set_time_limit(120s)
+  at_each_random_move((game, move, model) => expect_the_same_glimpses(game, move, model))
 }
