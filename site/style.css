@@ -7,6 +7,8 @@
   --night: #0d1822;
   --inset: #142635;
   --foam: #9fe4f2;
+  --ahead: #cdb8ff;
+  --ahead-inset: #33266b;
 }
 
 body, main { background: var(--night) }

@@ -7,7 +7,7 @@ import ./rules/game { Slot }
 import ./rules/hex { Hex }
 import ./session
 
-pub type Deed = pick(Slot) | turn(Int) | aim(Point) | stop_aiming | undo | redo | hint
+pub type Deed = pick(Slot) | turn(Int) | aim(Point) | step_ahead(Int) | let_go | undo | redo | hint
 
 pub const commands: List<Command<Deed>> = [
   Command { id: :pick(0), label: "First stone", keys: "1" },
@@ -22,7 +22,9 @@ pub const commands: List<Command<Deed>> = [
   Command { id: :aim(Point(1.0, 0.0)), label: "Aim right", keys: "right" },
   Command { id: :aim(Point(0.0, -1.0)), label: "Aim up", keys: "up" },
   Command { id: :aim(Point(0.0, 1.0)), label: "Aim down", keys: "down" },
-  Command { id: :stop_aiming, label: "Stop aiming", keys: "escape" },
+  Command { id: :step_ahead(1), label: "Look a tide ahead", keys: "f" },
+  Command { id: :step_ahead(-1), label: "Look a tide back", keys: "shift+f" },
+  Command { id: :let_go, label: "Stop aiming, and return to now", keys: "escape" },
 ]
 
 var listener = shortcuts.Listener()
@@ -33,7 +35,9 @@ pub fn handle(event: KeyEvent) {
     :pick(slot) => session.pick(slot)
     :turn(sixths) => session.turn(sixths)
     :aim(direction) => aim(direction)
-    :stop_aiming => session.hold(none)
+    :step_ahead(_) if session.game.is_over() => return
+    :step_ahead(step) => session.step_ahead(step)
+    :let_go => session.let_go()
     :undo => session.undo()
     :redo => session.redo()
     :hint => session.show_hint()

@@ -1,4 +1,4 @@
-// The forecast in numbers, and a warning if a crust is about to die out.
+// The forecast, with a button for each tide, and a warning if a crust is about to die out.
 import ./session
 import ./wording { warning_for }
 
@@ -18,12 +18,19 @@ pub view Outlook() {
         // A forecast only ends early if a crust has died, which leaves no shrimp.
         gain = count - (session.idle_forecast.shrimp_by_tide.get(i) else 0)
         <li>
-          <small>"Tide {session.game.tides() + i + 1}"</small>
-          <b>
-            "{count}"
-            if gain > 0 { <sup class="gain">" +{gain}"</sup> }
-            if gain < 0 { <sup class="loss">" −{-gain}"</sup> }
-          </b>
+          <button
+            class="plain"
+            aria-pressed={session.shown_ahead == i + 1}
+            on.click={session.look_ahead(i + 1)}
+          >
+            <small>"Tide {session.game.tides() + i + 1}"</small>
+            <b>
+              "{count}"
+              if gain > 0 { <sup class="gain">" +{gain}"</sup> }
+              if gain < 0 { <sup class="loss">" −{-gain}"</sup> }
+            </b>
+            <span class="sr-only">"shrimp"</span>
+          </button>
         </li>
       }
     </ol>

@@ -3,16 +3,18 @@ import math { tau }
 import ./art/crust { colors_of }
 import ./art/point { Point }
 import ./rules/species { Species }
+import ./session
 import ./time_lapse
 
 pub view Rivals() {
-  live total = Species.all.sum(species => time_lapse.shown.pool.cover(species))
+  live pool = session.glimpse?.pool else time_lapse.shown.pool
+  live total = Species.all.sum(species => @pool.cover(species))
 
   <section class="rivals" aria-label="The three rivals">
     <Circle/>
     <ul>
       for species in Species.all {
-        cover = time_lapse.shown.pool.cover(species)
+        cover = @pool.cover(species)
         <li style.color={colors_of(species).body}>
           <span>
             <b>{species.label}</b><small>" smothers {species.prey().label.lower_ascii()}"</small>

@@ -1,8 +1,9 @@
-// The game that's being played, and the stone that the player is holding.
+// The game that's being played, the stone that the player is holding, and the tide they're looking at.
 import locale
 import storage
 import ./rules/forecast { Forecast }
 import ./rules/game { Move, Record, Slot, hand_size }
+import ./rules/glimpse { glimpse_of }
 import ./rules/hex { Hex }
 import ./rules/hint { suggest }
 import ./rules/history
@@ -34,6 +35,11 @@ pub live can_confirm = move_to(@held) is not none
 pub live idle_forecast = Forecast(@game, none)
 pub live forecast = Forecast(@game, @planned_move)
 
+// How far ahead the player has asked to look. It outlasts a forecast that's too short for it.
+var wanted_ahead = 0
+pub live glimpse = glimpse_of(@game, @forecast, @wanted_ahead)
+pub live shown_ahead = @glimpse?.tides_ahead else 0
+
 // Everyone gets the same stones on the same day, so friends can compare their scores.
 fn todays_seed() -> Int {
   today = locale.local_date(Clock.now()) else panic("the clock is outside the calendar")
@@ -57,6 +63,20 @@ pub fn press(site: Hex?) {
 pub fn hold(site: Hex?) {
   @held = site
   @hovered = none
+}
+
+// Stops aiming and returns to now, as every change to the game does.
+pub fn let_go() {
+  hold(none)
+  @wanted_ahead = 0
+}
+
+// Choosing the tide that's shown returns to now.
+pub fn look_ahead(tides: Int) { @wanted_ahead = if tides == @shown_ahead { 0 } else { tides } }
+
+pub fn step_ahead(step: Int) {
+  next = @shown_ahead + step
+  if 0 <= next <= @forecast.pools.size { @wanted_ahead = next }
 }
 
 pub fn show_hint() {
@@ -85,7 +105,7 @@ pub fn undo() {
   move = @saved.change(it => history.undo(edit it)) else return
   @slot = move.slot
   @turns[move.slot] = move.turns
-  hold(none)
+  let_go()
 }
 
 pub fn redo() {
@@ -96,7 +116,7 @@ pub fn redo() {
 
 fn finish_move(move: Move) {
   @turns[move.slot] = 0
-  hold(none)
+  let_go()
   if @game.is_won() { save_best(@record) }
 }
 
@@ -118,5 +138,5 @@ fn save_best(finished: Record) { @best_scores.change(it => keep_best(edit it, fi
 fn put_down() {
   @slot = 0
   @turns = [0; hand_size]
-  hold(none)
+  let_go()
 }

@@ -10,4 +10,23 @@
 }
 
 #pool.aiming { cursor: pointer }
+#shown-tide { bottom: 6px; left: 6px }
 .confirm { position: absolute; right: 6px; bottom: 6px }
+
+.ahead::after { content: ""; position: absolute; inset: 3px; box-shadow: inset 0 0 14px 2px var(--ahead); pointer-events: none }
+
+.ahead #shown-tide {
+  position: absolute;
+  margin: 0;
+  padding: 8px 18px;
+  border: 1px solid var(--ahead);
+  border-radius: 20px;
+  background: var(--ahead-inset);
+  font-size: 1.05rem;
+  font-weight: 600;
+  pointer-events: none;
+}
+
+@media (max-width: 800px), (max-height: 600px) {
+  .ahead #shown-tide { padding: 2px 10px; font-size: 0.85rem }
+}

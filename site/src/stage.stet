@@ -14,6 +14,7 @@ live guides = Guides {
   open_sites: if session.game.is_over() { [] } else { open_sites(session.game.pool) },
   held: session.planned_move.map(move => (move.site, session.game.stone_for(move))),
   forecast: session.forecast,
+  glimpse: session.glimpse,
 }
 
 fn size_in_pixels(canvas: HTMLCanvasElement) -> Point {
@@ -57,7 +58,7 @@ fn lay_by_key(event: KeyEvent) {
 }
 
 pub view Stage() {
-  <div class="stage">
+  <div class="stage" class.ahead={session.shown_ahead > 0}>
     <canvas
       id="pool"
       class.aiming={session.planned_move is not none}
@@ -74,8 +75,22 @@ pub view Stage() {
       on.contextmenu.prevent={session.turn(1)}
     ></canvas>
     <Coach/>
+    <ShownTide/>
     if session.can_confirm {
       <button class="primary confirm" on.click={session.lay()}>"Lay stone"</button>
     }
   </div>
+}
+
+// It's there even for now, unseen, so that a screen reader hears each change.
+view ShownTide() {
+  live ahead = session.shown_ahead
+
+  <p id="shown-tide" role="status" class.sr-only={@ahead == 0}>
+    if @ahead == 0 {
+      "Showing now"
+    } else {
+      "Looking ahead to tide {session.game.tides() + @ahead}"
+    }
+  </p>
 }

@@ -114,8 +114,7 @@ fn draw_lace(pen: Pen, middle: Point, colors: Colors) {
   stroke(pen, colors.light, 1.0)
 }
 
-// What lives in a crevice. Under siege, it has a ring with a bright piece for each tide that's left
-// until it falls.
+// What lives in a crevice.
 pub fn draw_survivor(pen: Pen, place: Hex, species: Species, siege: Int) {
   middle = patch_middle(place)
   colors = colors_of(species)
@@ -124,13 +123,19 @@ pub fn draw_survivor(pen: Pen, place: Hex, species: Species, siege: Int) {
     fill_circle(pen, bud, 1.6, colors.light)
   }
 
+  draw_siege_ring(pen, place, species, siege)
+}
+
+// Under siege, a crevice has a ring with a bright piece for each tide that's left until it falls.
+pub fn draw_siege_ring(pen: Pen, place: Hex, species: Species, siege: Int) {
   if siege == 0 { return }
+  middle = patch_middle(place)
   piece = tau / F64(crevice_tides)
   for i in 0..crevice_tides {
     start = F64(i) * piece - tau / 4.0
     pen.begin_path()
     pen.arc(middle.x, middle.y, 18, start + 0.2, start + piece - 0.2)
     stroke(pen, "#0c1119", 6.0)
-    if i >= siege { stroke(pen, colors.light, 3.0) }
+    if i >= siege { stroke(pen, colors_of(species).light, 3.0) }
   }
 }

@@ -9,7 +9,7 @@ import ../rules/pool { Pool }
 import ../rules/shrimp { Corner, all_three_meet, shrimp_ignore_order, shrimp_in }
 import ../rules/stone { Stone }
 import ../rules/tide { after_tide }
-import ./guides { Guides, draw_open_site, draw_preview }
+import ./guides { Guides, draw_open_site, draw_outlines, draw_preview }
 import ./layout { scale_to_fit, site_middle }
 import ./point { Point }
 import ./rock { draw_slab_shadow, draw_slab_side }
@@ -29,12 +29,14 @@ type Still { pool: Pool, sites: List<Hex>, shrimp: Set<Corner>, layer: Pen }
 // The move that leads from the previous still to the current one.
 type Surge { site: Hex, stone: Stone, starts: List<Point>, began: F64 }
 
+// A tide ahead has a still of its own, so that looking at one never starts or spoils a surge.
 pub type Painter {
   pub readonly size: Point,
   pen: Pen,
   scenery: Pen,
   previous: Still,
   current: Still,
+  ahead: Still,
   surge: Surge? = none,
 }
 
@@ -44,22 +46,25 @@ pub fn Painter.new(canvas: HTMLCanvasElement, size: Point) -> Painter {
   draw_scenery(scenery)
   previous = still_of(Pool {}, new_layer(size))
   current = still_of(Pool {}, new_layer(size))
-  Painter { size, pen: pen_for(canvas, size), scenery, previous, current }
+  ahead = still_of(Pool {}, new_layer(size))
+  Painter { size, pen: pen_for(canvas, size), scenery, previous, current, ahead }
 }
 
 // A browser wipes its canvases when its graphics are reset, and each pen then loses its origin.
 pub fn Painter.was_wiped(self) -> Bool {
-  [@pen, @scenery, @previous.layer, @current.layer].any(pen => pen.get_transform().is_identity)
+  [@pen, @scenery, @previous.layer, @current.layer, @ahead.layer].any(pen => pen.get_transform().is_identity)
 }
 
 // The time is in seconds. Without one, nothing moves.
 pub fn Painter.paint(edit self, game: Game, guides: Guides, clock: F64?) {
+  spec shown = guides.glimpse?.pool else game.pool
+
   // Every frame draws each of this pool's shrimp, and no others but those that are leaving.
   claim every corner: Corner {
-    if all_three_meet(game.pool, corner) { draw_shrimp_at(_, corner) called }
+    if all_three_meet(shown, corner) { draw_shrimp_at(_, corner) called }
   }
 
-  claim before draw_shrimp_at(_, corner) { all_three_meet(game.pool, corner) }
+  claim before draw_shrimp_at(_, corner) { all_three_meet(shown, corner) }
   claim never uses draw_shrimp except [draw_shrimp_at, surge.draw_leaving_shrimp]
 
   // They're full size, except while a tide is being animated.
@@ -67,6 +72,10 @@ pub fn Painter.paint(edit self, game: Game, guides: Guides, clock: F64?) {
 
   if game.pool != @current.pool { @change_to(game, clock) }
   proof shrimp_ignore_order(game.pool, @current.pool)
+  if guides.glimpse is some(glimpse) and glimpse.pool != @ahead.pool {
+    @ahead = still_of(glimpse.pool, pen_for(@ahead.layer.canvas, @size))
+  }
+
   time = clock else 0.0
   stamp(@pen, @scenery)
   draw_sunlight(@pen, time)
@@ -74,18 +83,26 @@ pub fn Painter.paint(edit self, game: Game, guides: Guides, clock: F64?) {
   for site in @current.sites { draw_slab_shadow(@pen, site) }
   for site in guides.open_sites { draw_open_site(@pen, site) }
 
-  if @surge is some(move) and 0.0 <= time - move.began < surge_ends {
+  if guides.glimpse is some(glimpse) {
+    stamp(@pen, @ahead.layer)
+    draw_outlines(@pen, guides, glimpse)
+    draw_settled_shrimp(@pen, @ahead.shrimp, time)
+  } else if @surge is some(move) and 0.0 <= time - move.began < surge_ends {
     @paint_growth(move, time - move.began)
     draw_preview(@pen, guides, time)
     draw_settling_shrimp(@pen, @previous.shrimp, @current.shrimp, time - move.began, time)
   } else {
     stamp(@pen, @current.layer)
     draw_preview(@pen, guides, time)
-    for corner in @current.shrimp {
-      invariant every done in @current.shrimp { _rest.has(done) or draw_shrimp_at(_, done) called }
+    draw_settled_shrimp(@pen, @current.shrimp, time)
+  }
+}
 
-      draw_shrimp_at(@pen, corner, 1.0, time)
-    }
+fn draw_settled_shrimp(pen: Pen, shrimp: Set<Corner>, time: F64) {
+  for corner in shrimp {
+    invariant every done in shrimp { _rest.has(done) or draw_shrimp_at(_, done) called }
+
+    draw_shrimp_at(pen, corner, 1.0, time)
   }
 }
 

@@ -1,0 +1,251 @@
+// Showing a tide of the forecast in the pool.
+import json
+import test_tabs { BrowserTab, css, wait }
+import ./art/layout { corner_point, patch_middle, patch_outline, site_outline }
+import ./art/point { Point }
+import ./onlooker { corners_of, expect_patches_drawn, look_beside_shrimp, shrimp_seen }
+import ./player {
+  aim_at, click_site, color_at, colors_at, look_at, look_at_point, open_pool, saved_record,
+  tap_site, text_of,
+}
+import ./rules/basin { laid_sites }
+import ./rules/forecast { Forecast }
+import ./rules/game { Record }
+import ./rules/hex { Hex }
+import ./rules/pool { Pool }
+import ./rules/samples { losing, taken_back_to, winning }
+import ./rules/shrimp { Corner, shrimp_in }
+import ./rules/stone { places_under }
+
+with test_tabs
+
+fn press_tide(tab: BrowserTab, tide: Int) {
+  tab.click(css(".outlook button small", text: "Tide {tide}"))
+}
+
+fn press_times(tab: BrowserTab, key: Str, times: Int) {
+  for _ in 0..times { tab.press(key) }
+}
+
+// The tide that the pool says it's showing, or none for now. Just that tide's button is pressed.
+fn shown_tide(tab: BrowserTab) -> Int? {
+  label = text_of(tab, ".stage [role=status]")
+  pressed = text_of(tab, ".outlook [aria-pressed=true] small")
+  if label == "Showing now" and pressed == "" { return none }
+  expect label == "Looking ahead to {pressed.lower_ascii()}"
+  pressed.replace("Tide ", "").to_int() else panic("no tide is pressed")
+}
+
+fn patches(tab: BrowserTab) -> Text { text_of(tab, ".cover").replace(" of the patches", "") }
+
+// How many shrimp are drawn on this record's pool, and how many of its patches are outlined.
+fn shrimp_and_outlines(tab: BrowserTab, record: Record) -> (Int, Int) {
+  wait(1s)
+  pool = record.replay().pool
+  (
+    shrimp_seen(tab, corners_of(pool)).size,
+    pool.patches.count((place, _) => is_outlined(tab, place)),
+  )
+}
+
+// Shrimp may hide some of its sides.
+fn is_outlined(tab: BrowserTab, place: Hex) -> Bool {
+  sides = middles_of_sides(patch_outline(place)).map(it => it.toward(patch_middle(place), 0.08))
+  colors_at(tab, sides).count(it => it.r > 245 and it.g > 245 and it.b > 245) >= 3
+}
+
+fn middles_of_sides(outline: [Point]) -> List<Point> {
+  List.filled_by(6, i => outline[i].toward(outline[(i + 1) % 6], 0.5))
+}
+
+// Each piece of the ring of each crevice that's besieged in this pool.
+fn rings(tab: BrowserTab, pool: Pool) -> List<Text> {
+  crevices = pool.patches.keys()
+    .filter(it => pool.patches[it].ground == :crevice and pool.patches[it].siege > 0)
+  offsets = List.filled_by(5, i => Point.polar((F64(i) * 72.0 - 54.0).to_radians(), 18.0))
+  crevices.map(place => offsets.map(it => look_at_point(tab, patch_middle(place) + it)).join(""))
+}
+
+test "a tide that's foreseen with a stone aimed is the same once the stone is laid" {
+  set_time_limit(240s)
+  foreseen = Forecast(winning(2).replay(), none).pools[4]
+  tab = open_pool(record: winning(1))
+  tab.set_reduced_motion(true)
+  tap_site(tab, Hex(-1, 1))
+  expect tab.texts(css(".outlook b")).map(it => it.cut(' ').0).join(" ") == "1 3 1 4 2 8 3 1"
+  press_tide(tab, 7)
+  expect shown_tide(tab) == 7 and patches(tab) == "9 | 11 | 9"
+  expect shrimp_and_outlines(tab, winning(2)) == (8, 1)
+  nook = places_under(Hex(-1, 1)).map(it => look_beside_shrimp(tab, it, shrimp_in(foreseen)))
+  expect nook.sorted().join("") == "ccmmmmm"
+  expect text_of(tab, ".scoreboard dd") == "1 | 1 | 1 of 24"
+  expect text_of(tab, ".stones button") == "Nook | Neck | Slab"
+  expect_patches_drawn(tab, foreseen, laid_sites(foreseen))
+  expect shrimp_seen(tab, corners_of(foreseen)) == shrimp_in(foreseen)
+  foreseen_rings = rings(tab, foreseen)
+
+  tab.click("Lay stone")
+  expect shown_tide(tab) is none and patches(tab) == "9 | 7 | 8"
+  expect text_of(tab, "#score, #tide") == "2 | 2 of 24" and saved_record(tab) == winning(2)
+  wait(1s)
+  expect rings(tab, foreseen) != foreseen_rings
+  press_tide(tab, 7)
+  expect patches(tab) == "9 | 11 | 9" and shrimp_and_outlines(tab, winning(2)) == (8, 0)
+  expect_patches_drawn(tab, foreseen, laid_sites(foreseen))
+  expect shrimp_seen(tab, corners_of(foreseen)) == shrimp_in(foreseen)
+  expect rings(tab, foreseen) == foreseen_rings
+}
+
+test "F and Shift+F step through the forecast, and leave the waiting moves for Redo" {
+  set_time_limit(240s)
+  record = taken_back_to(winning(24), 12)
+  tab = open_pool(record: record)
+  press_times(tab, "f", 9)
+  expect shown_tide(tab) == 20 and patches(tab) == "24 | 24 | 39"
+  expect shrimp_and_outlines(tab, winning(13)) == (2, 0)
+  tab.press("r")
+  aim_at(tab, Hex(-1, 0))
+  expect shown_tide(tab) == 20 and patches(tab) == "24 | 34 | 34"
+  expect shrimp_and_outlines(tab, winning(13)).1 == 5
+  press_times(tab, "shift+f", 4)
+  expect shown_tide(tab) == 16 and patches(tab) == "29 | 31 | 32"
+  expect shrimp_and_outlines(tab, winning(13)) == (3, 2)
+  expect tab.stored(:local, "game") == json.encode(record)
+  tab.click("Redo")
+  expect shown_tide(tab) is none and patches(tab) == "23 | 37 | 29"
+  expect text_of(tab, "#score, #tide") == "42 | 13 of 24"
+}
+
+test "a short forecast shows its last tide, beside the alarm, until it's long again" {
+  set_time_limit(240s)
+  tab = open_pool(record: losing(8))
+  press_times(tab, "r", 2)
+  aim_at(tab, Hex(0, 2))
+  press_times(tab, "f", 8)
+  expect shown_tide(tab) == 16 and patches(tab) == "49 | 4 | 3"
+  expect shrimp_and_outlines(tab, winning(24)) == (1, 3)
+  aim_at(tab, Hex(1, 1))
+  expect shown_tide(tab) == 10 and patches(tab).ends_with("| 0")
+  expect shrimp_and_outlines(tab, winning(24)).0 == 0
+  expect text_of(tab, ".alarm") == "Sea mat would die out in 2 tides!"
+  expect not tab.bounding_box(css(".alarm")).overlaps(tab.bounding_box(css("#shown-tide")))
+  aim_at(tab, Hex(0, 2))
+  expect shown_tide(tab) == 16
+  tab.press("escape")
+  expect shown_tide(tab) is none and patches(tab) == "25 | 14 | 3"
+  expect tab.count(css("#pool.aiming")) == 0
+}
+
+test "in a short forecast, the keys and buttons go by the tide that's shown" {
+  set_time_limit(120s)
+  (key, afterwards) = each(("f", some(16)), ("shift+f", some(9)), ("", none))
+  tab = open_pool(record: losing(8))
+  press_times(tab, "r", 2)
+  tap_site(tab, Hex(0, 2))
+  press_tide(tab, 16)
+  tap_site(tab, Hex(1, 1))
+  if key == "" { press_tide(tab, 10) } else { tab.press(key) }
+  tap_site(tab, Hex(0, 2))
+  expect shown_tide(tab) == afterwards
+}
+
+test "looking at tide 24 doesn't end the game, and a reload returns to now" {
+  set_time_limit(180s)
+  tab = open_pool(record: winning(22))
+  expect text_of(tab, ".outlook b") == "7 | 8"
+  press_tide(tab, 24)
+  expect patches(tab) == "41 | 49 | 53" and shrimp_and_outlines(tab, winning(22)) == (8, 0)
+  expect text_of(tab, "#shore, #score") == "The Cradle | 65"
+  expect tab.count(css(".ending, .stars")) == 0
+  expect tab.stored_keys(:local) == ["game"] and saved_record(tab) == winning(22)
+  tab.reload()
+  expect shown_tide(tab) is none
+}
+
+test "F does nothing once the game is over" {
+  tab = open_pool(record: each(winning(24), losing(10)))
+  before = tab.screen()
+  for key in ["f", "shift+f", "f"] { tab.press(key) }
+  expect tab.screen() == before and tab.is_focused(css(".ending h2"))
+  tab.press("u")
+  expect shown_tide(tab) is none
+}
+
+test "Shift+F stops at now, and so does pressing the tide that's shown" {
+  tab = open_pool()
+  for key in ["f", "shift+f", "shift+f"] { tab.press(key) }
+  expect shown_tide(tab) is none
+  tab.press("f")
+  expect shown_tide(tab) == 1
+  press_tide(tab, 1)
+  expect shown_tide(tab) is none
+}
+
+test "the view stays ahead through whatever doesn't change the game" {
+  set_time_limit(120s)
+  tab = open_pool()
+  press_tide(tab, 5)
+  for key in ["2", "r", "left", "h", "u", "shift+u"] { tab.press(key) }
+  for button in ["Slab", "Turn", "Hint", "New pool", "Cancel"] { tab.click(button) }
+  click_site(tab, Hex(0, 0))
+  expect shown_tide(tab) == 5
+}
+
+test "every change to the game returns to now" {
+  set_time_limit(180s)
+  tab = open_pool(record: winning(3))
+  for keys in [["h", "enter"], ["2", "u"], ["2", "shift+u"]] {
+    tab.press("f")
+    for key in keys { tab.press(key) }
+    expect shown_tide(tab) is none
+  }
+
+  tab.press("f")
+  tab.store(:local, "game", json.encode(winning(5)))
+  expect shown_tide(tab) is none
+
+  // This Undo finds that another tab has already taken every move back.
+  tab.press("f")
+  tab.store(:local, "game", json.encode(taken_back_to(winning(5), 0)), is_heard: false)
+  tab.press("u")
+  expect shown_tide(tab) is none and text_of(tab, "#tide") == "0 of 24"
+  tab.press("f")
+  tab.click("New pool")
+  tab.click(css(".shores b", text: "The Chase"))
+  expect shown_tide(tab) is none
+}
+
+test "looking ahead hides the arrows and the blue rings, and keeps the stone's outline" {
+  set_time_limit(120s)
+  tab = open_pool(record: winning(2))
+  tab.set_reduced_motion(true)
+  advances = Forecast(winning(2).replay(), winning(3).moves[2]).next_advances
+  spots = advances.map(it => patch_middle(it.sources[0]).toward(patch_middle(it.place), 0.7))
+    + [corner_point(Corner { place: Hex(-1, 2), is_right: true }) + Point(0.0, 12.0)]
+  aim_at(tab, Hex(1, 1))
+  press_times(tab, "f", 2)
+  wait(1s)
+  foreseen = colors_at(tab, spots)
+  edges = middles_of_sides(site_outline(Hex(1, 1), 0.0))
+  expect colors_at(tab, edges).count(it => (it.r, it.g, it.b) == (0xc9, 0xf5, 0xff)) >= 4
+  for key in ["enter", "f"] { tab.press(key) }
+  wait(1s)
+  expect colors_at(tab, spots) == foreseen
+}
+
+test "a stone that's laid while looking ahead grows from the pool as it was, and only once" {
+  set_time_limit(120s)
+  tab = open_pool()
+  tab.set_frame_rate(10)
+  for key in ["left", "f"] { tab.press(key) }
+  wait(200ms)
+  expect look_at(tab, Hex(-2, 0)) == "s"
+  tab.press("enter")
+  wait(100ms)
+  expect look_at(tab, Hex(-2, 0)) == "#"
+  tab.press("f")
+  wait(2s)
+  tab.press("escape")
+  wait(100ms)
+  expect look_at(tab, Hex(-2, 0)) == "s"
+}
