@@ -4,6 +4,7 @@ import ./forecast { Forecast }
 import ./game { Game, Move, Record }
 import ./glimpse { glimpse_of }
 import ./hex { Hex }
+import ./marks { marks_for }
 import ./model { Cell, Model, Spot }
 import ./pool { Pool }
 import ./shore { Shore }
@@ -131,4 +132,30 @@ fn expect_the_same_glimpses(game: Game, move: Move, take without: Model) {
 test "every glimpse has the model's pool, and its changed patches" {
   set_time_limit(120s)
   at_each_random_move((game, move, model) => expect_the_same_glimpses(game, move, model))
+}
+
+// The total of shrimp so far and in the next eight tides, and whether a crust dies within four.
+fn prospects(take model: Model) -> (Int, Bool) {
+  var alarms = false
+  for tide in 1..=8 {
+    if not model.is_over() { model.bring_tide() }
+    if tide == 4 { alarms = model.is_lost() }
+  }
+
+  (model.shrimp_by_tide.sum(), alarms)
+}
+
+test "every site has the marks that the model gives it" {
+  set_time_limit(120s)
+  at_each_random_move((game, move, model) => {
+    (idle_total, idle_alarms) = prospects(model)
+    marks = marks_for(game, move.slot, move.turns)
+    expect marks.has(move.site)
+    for site, mark in marks {
+      (total, alarms) = prospects(with_laid(model, Move { ..move, site }))
+      expect model.allows((site.q, site.r)) and mark.gain == total - idle_total
+      expect (mark.omen == :rescue) == (idle_alarms and not alarms)
+      expect (mark.omen == :danger) == (alarms and not idle_alarms)
+    }
+  })
 }
