@@ -35,11 +35,14 @@ h2 small { color: var(--muted-foreground); font: 0.85rem var(--font-sans); lette
   position: sticky;
   bottom: 0;
   display: flex;
+  align-items: center;
   justify-content: space-between;
   margin-top: auto;
   padding-block: 8px;
   background: var(--night);
 }
+
+.panel > footer > * { gap: 5px; padding-inline: 4px; font-size: 0.875rem; white-space: nowrap }
 
 /* This keeps the focus clear of the footer. */
 .panel > section button { scroll-margin-bottom: 64px }

@@ -8,6 +8,7 @@ import ./outlook { Outlook }
 import ./rivals { Rivals }
 import ./scoreboard { Scoreboard }
 import ./session
+import ./site_marks { MarksSwitch }
 import ./stage { Stage }
 
 // Only a mouse aims by hovering. Otherwise a first tap would find the stone aimed, and lay it.
@@ -40,6 +41,7 @@ view Page() {
         <button class="ghost" on.click={@is_reading_rules = true}>
           <Icon name={icons.book_open}/>"How to play"
         </button>
+        <MarksSwitch/>
         <button class="ghost" on.click={@is_choosing_pool = true}>
           <Icon name={icons.shell}/>"New pool"
         </button>

@@ -6,8 +6,9 @@ import ./rules/basin { open_sites }
 import ./rules/game { Slot }
 import ./rules/hex { Hex }
 import ./session
+import ./site_marks
 
-pub type Deed = pick(Slot) | turn(Int) | aim(Point) | step_ahead(Int) | let_go | undo | redo | hint
+pub type Deed = pick(Slot) | turn(Int) | aim(Point) | step_ahead(Int) | let_go | undo | redo | hint | toggle_marks
 
 pub const commands: List<Command<Deed>> = [
   Command { id: :pick(0), label: "First stone", keys: "1" },
@@ -18,6 +19,7 @@ pub const commands: List<Command<Deed>> = [
   Command { id: :undo, label: "Undo", keys: "u" },
   Command { id: :redo, label: "Redo", keys: "shift+u" },
   Command { id: :hint, label: "Hint", keys: "h" },
+  Command { id: :toggle_marks, label: "Marks off or on", keys: "m" },
   Command { id: :aim(Point(-1.0, 0.0)), label: "Aim left", keys: "left" },
   Command { id: :aim(Point(1.0, 0.0)), label: "Aim right", keys: "right" },
   Command { id: :aim(Point(0.0, -1.0)), label: "Aim up", keys: "up" },
@@ -41,6 +43,7 @@ pub fn handle(event: KeyEvent) {
     :undo => session.undo()
     :redo => session.redo()
     :hint => session.show_hint()
+    :toggle_marks => site_marks.toggle()
   }
 
   // Enter lays the stone only while the pool has the focus, so that it still works on a button.

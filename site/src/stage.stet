@@ -8,10 +8,12 @@ import ./help { Coach }
 import ./rules/basin { open_sites }
 import ./rules/hex { Hex }
 import ./session
+import ./site_marks
 import ./time_lapse
 
 live guides = Guides {
   open_sites: if session.game.is_over() { [] } else { open_sites(session.game.pool) },
+  marks: site_marks.shown,
   held: session.planned_move.map(move => (move.site, session.game.stone_for(move))),
   forecast: session.forecast,
   glimpse: session.glimpse,

@@ -4,6 +4,7 @@ import ./art/layout { site_middle }
 import ./onlooker { corners_of, expect_patches_drawn, shrimp_seen }
 import ./player { color_at, open_pool, play }
 import ./rules/basin { has_stone, sites }
+import ./rules/marks { Mark, marks_for }
 import ./rules/samples { chase_39, cradle_79, first_moves, islands_40, losing, winning }
 import ./rules/shrimp { shrimp_in }
 
@@ -55,14 +56,20 @@ test "every site in the basin is drawn patch for patch" {
   expect_patches_drawn(tab, pool, sites)
 }
 
-test "a + is drawn on exactly the sites where a stone may go" {
+test "a + is drawn on exactly the sites where a stone may go, unless a mark takes its place" {
+  set_time_limit(120s)
   record = each(first_moves(islands_40, 0), first_moves(chase_39, 12), losing(10))
   game = record.replay()
+  (marks, are_off) = (marks_for(game, 0, 0), each(false, true))
   tab = open_pool(record: record)
+  if are_off { tab.press("m") }
   wait(1s)
   for site in sites.filter(it => not has_stone(game.pool, it)) {
     middle = color_at(tab, site_middle(site))
     water = color_at(tab, site_middle(site) + Point(6.0, 6.0))
-    expect (middle.r > water.r + 30) == game.allows(site)
+    is_plain = are_off or marks.get(site) == Mark {}
+
+    // A + is bluish, and no mark is.
+    expect (middle.r > water.r + 30 and middle.b > middle.g + 8) == (game.allows(site) and is_plain)
   }
 }

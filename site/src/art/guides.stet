@@ -5,24 +5,16 @@ import ../rules/basin { with_stone }
 import ../rules/forecast { Forecast }
 import ../rules/glimpse { Glimpse }
 import ../rules/hex { Hex }
+import ../rules/marks { Mark }
 import ../rules/pool { Pool }
 import ../rules/stone { Stone }
 import ./crust { colors_of, draw_siege_ring }
-import ./layout { corner_point, patch_middle, patch_outline, site_middle, site_outline }
+import ./layout { corner_point, patch_middle, patch_outline, site_outline }
 import ./point { Point }
-import ./shapes { Pen, add_circle, add_line, add_polygon, fill_polygon, stroke }
+import ./shapes { Pen, add_circle, add_polygon, fill_polygon, stroke }
 import ./stones { draw_tops }
 
-pub data Guides { open_sites: List<Hex>, held: (Hex, Stone)?, forecast: Forecast, glimpse: Glimpse? }
-
-pub fn draw_open_site(pen: Pen, site: Hex) {
-  fill_polygon(pen, site_outline(site, 8.0), "rgb(160 230 245 / 0.07)", rounding: 0.15)
-  stroke(pen, "rgb(160 230 245 / 0.3)", 2.0)
-  middle = site_middle(site)
-  pen.begin_path()
-  for arm in [Point(9.0, 0.0), Point(0.0, 9.0)] { add_line(pen, middle - arm, middle + arm) }
-  stroke(pen, "rgb(160 230 245 / 0.5)", 2.5)
-}
+pub data Guides { open_sites: List<Hex>, marks: Map<Hex, Mark>, held: (Hex, Stone)?, forecast: Forecast, glimpse: Glimpse? }
 
 // The stone that's being aimed, and what its tide would do.
 pub fn draw_preview(pen: Pen, guides: Guides, time: F64) {

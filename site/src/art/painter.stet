@@ -5,17 +5,19 @@ import ../rules/advance { advances }
 import ../rules/basin { laid_sites, with_stone }
 import ../rules/game { Game }
 import ../rules/hex { Hex }
+import ../rules/marks { Mark }
 import ../rules/pool { Pool }
 import ../rules/shrimp { Corner, all_three_meet, shrimp_ignore_order, shrimp_in }
 import ../rules/stone { Stone }
 import ../rules/tide { after_tide }
-import ./guides { Guides, draw_open_site, draw_outlines, draw_preview }
+import ./guides { Guides, draw_outlines, draw_preview }
 import ./layout { scale_to_fit, site_middle }
 import ./point { Point }
 import ./rock { draw_slab_shadow, draw_slab_side }
 import ./scenery { draw_scenery }
 import ./shapes { Pen, fresh_pen }
 import ./shrimp_art { draw_shrimp, draw_shrimp_at }
+import ./sites { draw_open_site }
 import ./stones { draw_stones, draw_tops }
 import ./surge {
   clip_to_growth, crossings, draw_settling_shrimp, draw_splash, ease, growth_ends, surge_ends,
@@ -81,7 +83,7 @@ pub fn Painter.paint(edit self, game: Game, guides: Guides, clock: F64?) {
   draw_sunlight(@pen, time)
   draw_weed(@pen, time)
   for site in @current.sites { draw_slab_shadow(@pen, site) }
-  for site in guides.open_sites { draw_open_site(@pen, site) }
+  for site in guides.open_sites { draw_open_site(@pen, site, guides.marks.get(site) else Mark {}) }
 
   if guides.glimpse is some(glimpse) {
     stamp(@pen, @ahead.layer)
