@@ -42,7 +42,7 @@ h2 small { color: var(--muted-foreground); font: 0.85rem var(--font-sans); lette
   background: var(--night);
 }
 
-.panel > footer > * { gap: 5px; padding-inline: 4px; font-size: 0.875rem; white-space: nowrap }
+.panel > footer > * { align-items: center; gap: 5px; padding-inline: 4px; font-size: 0.875rem; white-space: nowrap }
 
 /* This keeps the focus clear of the footer. */
 .panel > section button { scroll-margin-bottom: 64px }
@@ -50,18 +50,33 @@ h2 small { color: var(--muted-foreground); font: 0.85rem var(--font-sans); lette
 dialog { background: var(--night) }
 dialog h2 { margin-bottom: 14px; font-size: 1.5rem }
 
-/* A small window needs a small heading, to leave room for the hand. */
-@media (max-width: 800px), (max-height: 450px) {
+/* A laptop needs a smaller heading, to leave room for the field guide. */
+@media (max-width: 800px), (max-height: 940px) {
   h1 { font-size: 1.3rem }
-  hgroup { display: flex; flex-flow: row wrap; align-items: baseline; justify-content: space-between }
-  .panel { gap: 10px; padding: 8px 12px 0 }
+  hgroup { display: flex; flex-flow: row wrap; gap: 0 6px; align-items: baseline; justify-content: space-between }
+  .panel { gap: 10px; padding-top: 10px }
   .panel > header { gap: 4px }
+  .panel > footer { padding-block: 4px }
+}
+
+/* A small window needs a smaller one still, to leave room for the hand and the eight tides. */
+@media (max-width: 800px), (max-height: 600px) {
+  h1 { font-size: 1.1rem }
+  #shore { font-size: 0.8rem; line-height: 1.2 }
+  .panel { gap: 4px; padding: 4px 10px 0 }
+  .panel > header { gap: 2px }
+  .panel > footer { padding-block: 0; box-shadow: 0 -1px #ffffff14 }
+  .panel > footer > * { min-height: 36px }
+  .panel > footer svg { display: none }
+  .panel > section button { scroll-margin-bottom: 36px }
 }
 
 /* On an upright phone, the pool goes between the score and the rest of the panel. */
 @media (max-width: 800px) and (orientation: portrait), (width < 640px) {
-  main { display: flex; flex-direction: column; gap: 10px; padding-block: 10px }
-  .stage { height: min(103vw, 90dvh) }
+  main { display: flex; flex-direction: column; gap: 4px; padding-block: 4px 10px }
+
+  /* It leaves room for the score, the hand and the eight tides, unless that would make it too small. */
+  .stage { height: min(103vw, 90dvh, max(100svh - 292px, 348px)) }
   .panel { display: contents }
   .panel > * { margin-inline: 14px }
   .panel > footer { position: static }

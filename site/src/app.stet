@@ -17,7 +17,7 @@ claim never uses session.hover except [stage.follow]
 var is_choosing_pool = false
 var is_reading_rules = false
 
-// In a short window, reaching the ending's buttons scrolls the score out of sight.
+// In a short window, reaching what's below an ending's buttons scrolls the score out of sight.
 task scroll_panel_back {
   restart on session.game.is_over()
 

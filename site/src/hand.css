@@ -19,6 +19,13 @@
 .stones button[aria-pressed="true"] { border-color: var(--foam); background: #12455e; color: white }
 .stones canvas { width: 80px; height: 80px }
 
-@media (max-width: 800px), (max-height: 450px) {
+@media (max-height: 780px) {
   .stones canvas { width: 60px; height: 60px }
+}
+
+@media (max-width: 800px), (max-height: 600px) {
+  .hand, .stones, .tools { gap: 4px }
+  .stones button { display: flex; align-items: center; padding: 0 2px 0 0; border-radius: 10px; font-size: 0.75rem }
+  .stones canvas { width: 48px; height: 48px; margin-inline: -2px }
+  .tools button { min-height: 40px }
 }

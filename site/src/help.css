@@ -23,6 +23,11 @@ h2 { outline: none }
 h3 { margin-bottom: 4px; color: var(--foam); font-size: 1rem }
 .rules { display: grid; gap: 4px; padding-left: 1.2em }
 
+@media (max-height: 940px) {
+  .guide { gap: 6px; padding-top: 10px; font-size: 0.85rem; line-height: 1.3 }
+  .guide canvas { width: 40px; height: 40px }
+}
+
 @media (max-width: 800px), (max-height: 600px) {
   .coach { top: 4px; padding: 4px 12px; font-size: 0.85rem }
 }

@@ -92,22 +92,37 @@ fn expect_a_move_needs_no_scrolling(tab: BrowserTab, width: Int, height: Int) {
     expect not others.any(other => other.overlaps(spot_at(pool, site_middle(site))))
   }
 
-  footer = tab.bounding_box(css(".panel > footer"))
+  expect_in_sight(tab, "Lay stone", width, height)
   for needed in [
-    css("#score"), css("#tide"), css(".stones button"), css(".tools button"), "Lay stone",
+    "#score",
+    "#tide",
+    ".stones button",
+    ".tools button",
+    ".outlook button, .outlook b",
   ] {
-    for box in tab.bounding_boxes(needed) {
-      expect is_within(box, window) and not box.overlaps(footer)
-    }
+    expect_in_sight(tab, css(needed), width, height)
+  }
+
+  expect not tab.overflows_horizontally(css("html, .panel > *, .panel button"))
+}
+
+fn expect_in_sight(tab: BrowserTab, target: Str, width: Int, height: Int) {
+  window = BoundingBox { x: 0.0, y: 0.0, width: F64(width), height: F64(height) }
+  footer = tab.bounding_box(css(".panel > footer"))
+  for box in tab.bounding_boxes(target) {
+    expect is_within(box, window) and not box.overlaps(footer)
   }
 }
 
-test "a phone on its side shows all that it takes to follow a hint" {
+test "a phone on its side shows all that it takes to follow a hint, and to look ahead" {
   set_time_limit(120s)
   (width, height) = each((640, 360), (667, 375), (760, 360), (844, 390))
   tab = open_pool(record: winning(12), has_touch_screen: each(false, true))
   tab.resize(width, height)
   tab.click("Hint")
+  expect_a_move_needs_no_scrolling(tab, width, height)
+  tab.click(css(".outlook small", text: "Tide 20"))
+  expect tab.count(css(".outlook button")) == 8
   expect_a_move_needs_no_scrolling(tab, width, height)
 }
 
@@ -128,7 +143,7 @@ test "a move still needs no scrolling after an ending or a dialog" {
 fn wide_windows() -> List<(Int, Int)> {
   var windows: List<(Int, Int)> = [
     (640, 360), (640, 639), (1920, 360), (800, 360), (801, 360), (800, 799), (801, 800),
-    (801, 450), (801, 451), (801, 600), (801, 601), (965, 601),
+    (801, 450), (801, 451), (801, 600), (801, 601), (965, 601), (801, 781), (942, 941),
   ]
   var rng = random.new(1)
   for _ in 0..10 {
@@ -143,7 +158,58 @@ test "any wide window shows all that a move takes, along with a tip, an alarm or
   set_time_limit(240s)
   tab = open_pool(record: each(winning(0), first_moves(islands_40, 1), losing(9)))
   tab.store(:local, "best", `[["islands",140]]`)
-  tab.press("up")
+  for key in ["up", "f"] { tab.press(key) }
   expect tab.is_visible(css(".coach"))
   for (width, height) in wide_windows() { expect_a_move_needs_no_scrolling(tab, width, height) }
+}
+
+test "any wide window shows all four of an ending's buttons" {
+  set_time_limit(240s)
+  tab = open_pool(record: each(winning(24), losing(10)), has_touch_screen: true)
+  tab.store(:local, "best", `[["cradle",140]]`)
+  expect tab.count(css(".ending button")) == 4
+  for (width, height) in wide_windows() + [(667, 375), (844, 390)] {
+    tab.resize(width, height)
+    expect_in_sight(tab, css("#score, .ending button"), width, height)
+  }
+}
+
+test "an upright phone shows the pool, the hand and the eight tides together" {
+  set_time_limit(240s)
+  tab = open_pool(record: first_moves(islands_40, 12), has_touch_screen: true)
+  tab.store(:local, "best", `[["islands",140]]`)
+  for key in ["up", "f"] { tab.press(key) }
+  expect tab.count(css(".outlook button")) == 8
+  for (width, height) in [(360, 640), (390, 664), (430, 640), (412, 915), (639, 640), (768, 1024)] {
+    expect_a_move_needs_no_scrolling(tab, width, height)
+    expect_in_sight(tab, css("#pool, .outlook p"), width, height)
+  }
+}
+
+test "the alarm, the tide that's shown and Lay stone hide neither each other nor any site's marks" {
+  set_time_limit(240s)
+  tab = open_pool(record: losing(8), has_touch_screen: true)
+  for key in ["up", "f", "f"] { tab.press(key) }
+  for (width, height) in wide_windows() + [(360, 640), (390, 664)] {
+    tab.resize(width, height)
+    pool = tab.bounding_box(css("#pool"))
+    boxes = tab.bounding_boxes(css(".alarm, #shown-tide, .confirm"))
+    expect boxes.map(box => boxes.count(other => other.overlaps(box))) == [1, 1, 1]
+    for site in sites {
+      for corner in site_outline(site, 38.0) {
+        expect not boxes.any(box => box.overlaps(spot_at(pool, corner)))
+      }
+    }
+  }
+}
+
+test "a laptop shows the whole field guide" {
+  set_time_limit(120s)
+  tab = open_pool(
+    record: each(winning(0), winning(24), losing(10)),
+    has_touch_screen: each(false, true),
+  )
+  tab.store(:local, "best", `[["cradle",140]]`)
+  tab.resize(1366, 768)
+  expect_in_sight(tab, css(".guide li"), 1366, 768)
 }

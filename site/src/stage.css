@@ -13,7 +13,7 @@
 #shown-tide { bottom: 6px; left: 6px }
 .confirm { position: absolute; right: 6px; bottom: 6px }
 
-.ahead::after { content: ""; position: absolute; inset: 3px; box-shadow: inset 0 0 14px 2px var(--ahead); pointer-events: none }
+.ahead::before { content: ""; position: absolute; inset: 3px; box-shadow: inset 0 0 14px 2px var(--ahead); pointer-events: none }
 
 .ahead #shown-tide {
   position: absolute;
@@ -29,4 +29,5 @@
 
 @media (max-width: 800px), (max-height: 600px) {
   .ahead #shown-tide { padding: 2px 10px; font-size: 0.85rem }
+  .confirm { bottom: 3px; min-height: 36px }
 }
