@@ -17,6 +17,24 @@ LIST_TEXTS = """
     }
 """
 
+# The most by which any color has changed since the last call, out of 255. It averages squares of
+# nine pixels, since Chromium smooths a curve's edge a little differently when it's clipped.
+DIFFERENCE = """() => {
+    const now = pool.getContext('2d').getImageData(0, 0, pool.width, pool.height).data
+    const before = window.lastPicture ?? now
+    window.lastPicture = now
+    const square = [0, 1, 2].flatMap(y => [0, 1, 2].map(x => 4 * (y * pool.width + x)))
+    const change = i => square.reduce((sum, step) => sum + now[i + step] - before[i + step], 0) / 9
+    return now.slice(0, -square[8]).reduce((most, _, i) => Math.max(most, Math.abs(change(i))), 0)
+}"""
+
+# The largest pool that still has eight tides ahead. Each move is a slot, its turns and a site.
+SIXTEEN_MOVES = [
+    (0, 0, 1, -1), (0, 0, -1, 1), (0, 0, 1, 1), (0, 1, 0, -1), (2, 0, -1, 2), (2, 1, 0, 2),
+    (2, 0, 2, 0), (0, 1, 2, 1), (0, 0, 1, 2), (0, 1, 2, -1), (0, 0, 3, 0), (0, 0, -1, -1),
+    (0, 1, -1, 0), (0, 0, -2, 0), (0, 0, 0, -2), (0, 0, -1, -2),
+]
+
 
 class Pictures(unittest.TestCase):
     def setUp(self):
@@ -54,6 +72,20 @@ class Pictures(unittest.TestCase):
         self.assertEqual(self.numbers(), {"-1,1": "+4", "1,1": "−3"})
         self.press("m")
         self.assertEqual(self.numbers(), {})
+
+    def test_a_tide_ahead_that_is_redrawn_in_parts_looks_as_it_does_when_drawn_afresh(self):
+        self.open_cradle(SIXTEEN_MOVES)
+        self.press(*"fffffff")
+        arrows = ["ArrowDown", "ArrowDown", "ArrowRight", "ArrowRight", "ArrowUp", "ArrowUp", "ArrowLeft"]
+        for key in ["f", "h", "r", "2", *arrows]:
+            with self.subTest(key=key):
+                self.press(key)
+                self.tab.evaluate(f"({DIFFERENCE})()")
+
+                # The page draws everything again once its canvas has been wiped.
+                self.tab.evaluate("pool.getContext('2d').reset()")
+                self.tab.wait_for_frames()
+                self.assertLess(self.tab.evaluate(f"({DIFFERENCE})()"), 25)
 
 
 unittest.main()

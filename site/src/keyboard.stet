@@ -8,7 +8,16 @@ import ./rules/hex { Hex }
 import ./session
 import ./site_marks
 
-pub type Deed = pick(Slot) | turn(Int) | aim(Point) | step_ahead(Int) | let_go | undo | redo | hint | toggle_marks
+pub type Deed =
+  | pick(Slot)
+  | turn(Int)
+  | aim(Point)
+  | step_ahead(Int)
+  | let_go
+  | undo
+  | redo
+  | hint
+  | toggle_marks
 
 pub const commands: List<Command<Deed>> = [
   Command { id: :pick(0), label: "First stone", keys: "1" },

@@ -1,4 +1,4 @@
-// The game that's being played, the stone that the player is holding, and the tide they're looking at.
+// The game that's being played, the stone that the player is holding, and the tide that's shown.
 import locale
 import storage
 import ./rules/forecast { Forecast }
@@ -72,7 +72,9 @@ pub fn let_go() {
 }
 
 // Choosing the tide that's shown returns to now.
-pub fn look_ahead(tides: Int) { @wanted_ahead = if tides == @shown_ahead { 0 } else { tides } }
+pub fn look_ahead(tides: Int) {
+  @wanted_ahead = if tides == @shown_ahead { 0 } else { tides }
+}
 
 pub fn step_ahead(step: Int) {
   next = @shown_ahead + step

@@ -14,7 +14,13 @@ import ./point { Point }
 import ./shapes { Pen, add_circle, add_polygon, fill_polygon, stroke }
 import ./stones { draw_tops }
 
-pub data Guides { open_sites: List<Hex>, marks: Map<Hex, Mark>, held: (Hex, Stone)?, forecast: Forecast, glimpse: Glimpse? }
+pub data Guides {
+  open_sites: List<Hex>,
+  marks: Map<Hex, Mark>,
+  held: (Hex, Stone)?,
+  forecast: Forecast,
+  glimpse: Glimpse?,
+}
 
 // The stone that's being aimed, and what its tide would do.
 pub fn draw_preview(pen: Pen, guides: Guides, time: F64) {

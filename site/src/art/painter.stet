@@ -18,7 +18,7 @@ import ./scenery { draw_scenery }
 import ./shapes { Pen, fresh_pen }
 import ./shrimp_art { draw_shrimp, draw_shrimp_at }
 import ./sites { draw_open_site }
-import ./stones { draw_stones, draw_tops }
+import ./stones { draw_stones, draw_tops, redraw_stones }
 import ./surge {
   clip_to_growth, crossings, draw_settling_shrimp, draw_splash, ease, growth_ends, surge_ends,
 }
@@ -54,7 +54,9 @@ pub fn Painter.new(canvas: HTMLCanvasElement, size: Point) -> Painter {
 
 // A browser wipes its canvases when its graphics are reset, and each pen then loses its origin.
 pub fn Painter.was_wiped(self) -> Bool {
-  [@pen, @scenery, @previous.layer, @current.layer, @ahead.layer].any(pen => pen.get_transform().is_identity)
+  [@pen, @scenery, @previous.layer, @current.layer, @ahead.layer].any(
+    pen => pen.get_transform().is_identity
+  )
 }
 
 // The time is in seconds. Without one, nothing moves.
@@ -75,7 +77,8 @@ pub fn Painter.paint(edit self, game: Game, guides: Guides, clock: F64?) {
   if game.pool != @current.pool { @change_to(game, clock) }
   proof shrimp_ignore_order(game.pool, @current.pool)
   if guides.glimpse is some(glimpse) and glimpse.pool != @ahead.pool {
-    @ahead = still_of(glimpse.pool, pen_for(@ahead.layer.canvas, @size))
+    redraw_stones(@ahead.layer, @ahead.pool, glimpse.pool)
+    @ahead = still_of(glimpse.pool, @ahead.layer)
   }
 
   time = clock else 0.0
@@ -83,7 +86,9 @@ pub fn Painter.paint(edit self, game: Game, guides: Guides, clock: F64?) {
   draw_sunlight(@pen, time)
   draw_weed(@pen, time)
   for site in @current.sites { draw_slab_shadow(@pen, site) }
-  for site in guides.open_sites { draw_open_site(@pen, site, guides.marks.get(site) else Mark {}) }
+  for site in guides.open_sites {
+    draw_open_site(@pen, site, guides.marks.get(site) else Mark {})
+  }
 
   if guides.glimpse is some(glimpse) {
     stamp(@pen, @ahead.layer)
@@ -113,6 +118,7 @@ fn Painter.change_to(edit self, game: Game, clock: F64?) {
 
   @surge = surge_between(@current.pool, game, clock)
   next = still_of(game.pool, pen_for(@previous.layer.canvas, @size))
+  draw_stones(next.layer, next.pool)
   @previous = replace(edit @current, next)
 }
 
@@ -139,7 +145,6 @@ fn Painter.paint_growth(self, move: Surge, age: F64) {
 }
 
 fn still_of(pool: Pool, layer: Pen) -> Still {
-  draw_stones(layer, pool)
   Still { pool, sites: laid_sites(pool), shrimp: shrimp_in(pool), layer }
 }
 

@@ -28,6 +28,17 @@ pub fn add_line(pen: Pen, from: Point, to: Point) {
   pen.line_to(to.x, to.y)
 }
 
+// It's made of whole pixels, so that clipping to it leaves no seam.
+pub fn add_box_round(pen: Pen, middle: Point, reach: Point) {
+  to_pixels = pen.get_transform()
+  corner = (middle - reach) * to_pixels.a + Point(to_pixels.e, to_pixels.f)
+  size = reach * 2.0 * to_pixels.a
+  pen.save()
+  pen.reset_transform()
+  pen.rect(corner.x.floor(), corner.y.floor(), size.x.ceil() + 1.0, size.y.ceil() + 1.0)
+  pen.restore()
+}
+
 pub fn fill(pen: Pen, color: Str) {
   pen.fill_style = color
   pen.fill()

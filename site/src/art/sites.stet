@@ -65,7 +65,12 @@ fn draw_heart(pen: Pen) {
 }
 
 fn draw_warning_triangle(pen: Pen) {
-  fill_polygon(pen, [Point(0.0, -29.0), Point(31.0, 23.0), Point(-31.0, 23.0)], "#ff4d42", rounding: 0.1)
+  fill_polygon(
+    pen,
+    [Point(0.0, -29.0), Point(31.0, 23.0), Point(-31.0, 23.0)],
+    "#ff4d42",
+    rounding: 0.1,
+  )
   stroke(pen, ink, 3.5)
   pen.begin_path()
   add_line(pen, Point(0.0, -10.0), Point(0.0, 3.0))

@@ -51,9 +51,8 @@ pub const cradle_79 = record_of(:cradle, 20879, [
 ])
 
 // The Ledge that's now in the hand would doom sea mat at one site.
-pub const chase_5 = record_of(:chase, 1, [
-  (2, 0, 0, -2), (2, 2, -2, 1), (2, 0, 1, 0), (2, 0, 0, 0), (0, 0, -1, -1),
-])
+pub const chase_5 =
+  record_of(:chase, 1, [(2, 0, 0, -2), (2, 2, -2, 1), (2, 0, 1, 0), (2, 0, 0, 0), (0, 0, -1, -1)])
 
 pub fn first_moves(record: Record, count: Int) -> Record {
   Record { ..record, moves: record.moves[..count] }
