@@ -7,6 +7,7 @@ import ./art/shapes { fresh_pen }
 import ./art/shrimp_art { draw_shrimp }
 import ./art/stones { draw_loose_stone }
 import ./keyboard
+import ./rules/forecast { alarm_tides, forecast_tides }
 import ./rules/game { last_tide }
 import ./rules/stone { Shape, Stone }
 import ./rules/tide { crevice_tides, neck_tides }
@@ -84,6 +85,24 @@ pub view HowToPlay(on.close) {
       <li>
         "Bare rock goes to a crust that touches it. If two do, the winner gets it, and if all three do, it stays bare."
       </li>
+    </ul>
+    <h3>"Looking ahead"</h3>
+    <p>
+      "The forecast covers {forecast_tides} tides, with your aimed stone and no further ones. Press a tide to see it in the pool, or step on and back with F and Shift+F. "
+      "Press it again, or Escape, to return to now. Looking costs nothing."
+    </p>
+    <p>
+      "Your stone keeps its outline, and shows what would grow on it. An older patch has a white outline if its crust would be different without your stone."
+    </p>
+    <h3>"Marks on the open sites"</h3>
+    <ul class="rules">
+      <li>
+        "A number, such as +3 or −2, is the shrimp that your stone would gain or lose there over the whole forecast, as it's turned now. A plain + gains none."
+      </li>
+      <li>
+        "The alarm warns that a crust would die out within {alarm_tides} tides. A green heart is a rescue, where your stone would end the alarm. A red triangle is danger, where it would raise it."
+      </li>
+      <li>"The Marks switch, or M, turns them off and on."</li>
     </ul>
     <h3>"Controls"</h3>
     <p>

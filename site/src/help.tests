@@ -27,3 +27,18 @@ test "the rules tell of Redo, and list its key" {
   tab.click("All the keys")
   expect tab.has_text(css("dialog dl"), "Redo")
 }
+
+test "the rules tell of looking ahead, the outlines and the marks, and list their keys" {
+  tab = open_pool()
+  tab.click("How to play")
+  for words in [
+    "covers 8 tides", "F and Shift+F", "white outline", "within 4 tides", "heart", "triangle",
+  ] {
+    expect tab.has_text(css("dialog"), words)
+  }
+
+  tab.click("All the keys")
+  for label in ["Look a tide ahead", "Look a tide back", "Marks off or on"] {
+    expect tab.has_text(css("dialog dl"), label)
+  }
+}
