@@ -67,16 +67,22 @@ pub fn hold(site: Hex?) {
 
 // Stops aiming and returns to now, as every change to the game does.
 pub fn let_go() {
+  claim never uses Storage
+
   hold(none)
   @wanted_ahead = 0
 }
 
 // Choosing the tide that's shown returns to now.
 pub fn look_ahead(tides: Int) {
+  claim never uses Storage
+
   @wanted_ahead = if tides == @shown_ahead { 0 } else { tides }
 }
 
 pub fn step_ahead(step: Int) {
+  claim never uses Storage
+
   next = @shown_ahead + step
   if 0 <= next <= @forecast.pools.size { @wanted_ahead = next }
 }

@@ -91,6 +91,7 @@ pub fn Painter.paint(edit self, game: Game, guides: Guides, clock: F64?) {
   }
 
   if guides.glimpse is some(glimpse) {
+    proof shrimp_ignore_order(glimpse.pool, @ahead.pool)
     stamp(@pen, @ahead.layer)
     draw_outlines(@pen, guides, glimpse)
     draw_settled_shrimp(@pen, @ahead.shrimp, time)

@@ -22,6 +22,18 @@ pub data Forecast {
 
 // With no move, it's the forecast for the pool as it stands.
 pub fn Forecast.new(game: Game, move: Move?, tides: Int = forecast_tides) -> Forecast {
+  require tides > 0
+
+  spec laid = if move is some(aimed) { game.pool_with(aimed) } else { game.pool }
+  claim result.pools.is_empty() == game.is_over()
+  claim game.is_over() or runs_its_course(result.pools, laid, min(tides, 24 - game.tides()))
+  claim result.shrimp_by_tide == result.pools.map(pool => shrimp_in(pool).size)
+  claim if result.pools.last() is some(end) {
+    result.doomed == end.missing_species()
+  } else {
+    result.doomed.is_empty()
+  }
+
   if game.is_over() { return Forecast {} }
   start = if move is some(planned) { game.pool_with(planned) } else { game.pool }
   pools = pools_after(start, min(tides, last_tide - game.tides()))
@@ -36,7 +48,22 @@ pub fn Forecast.new(game: Game, move: Move?, tides: Int = forecast_tides) -> For
   }
 }
 
+pub spec fn pool_after(start: Pool, tides: Int) -> Pool {
+  if tides <= 0 { start } else { after_tide(pool_after(start, tides - 1)) }
+}
+
+// They're the pools after each of these tides, up to the first in which a crust has died out.
+spec fn runs_its_course(pools: [Pool], start: Pool, tides: Int) -> Bool {
+  1 <= pools.size <= tides
+    and (every i, pool in pools { identical(pool, pool_after(start, i + 1)) })
+    and (every i in 0..pools.size - 1 { pools[i].missing_species().is_empty() })
+    and (pools.size == tides or not pools[pools.size - 1].missing_species().is_empty())
+}
+
 fn pools_after(start: Pool, tides: Int) -> List<Pool> {
+  require tides > 0
+  claim runs_its_course(result, start, tides)
+
   var pools: List<Pool> = [after_tide(start)]
   while pools.size < tides and pools[pools.size - 1].missing_species().is_empty() {
     pools.push(after_tide(pools[pools.size - 1]))
@@ -45,4 +72,8 @@ fn pools_after(start: Pool, tides: Int) -> List<Pool> {
   pools
 }
 
-pub fn Forecast.raises_alarm(self) -> Bool { not @doomed.is_empty() and @pools.size <= alarm_tides }
+pub fn Forecast.raises_alarm(self) -> Bool {
+  claim result == (not @doomed.is_empty() and @pools.size <= 4)
+
+  not @doomed.is_empty() and @pools.size <= alarm_tides
+}

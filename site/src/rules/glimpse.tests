@@ -1,4 +1,3 @@
-import ./game { Move }
 import ./samples { cradle_79, first_moves, losing, winning }
 import ./shrimp { shrimp_in }
 import ./species { Species }

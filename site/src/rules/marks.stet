@@ -10,6 +10,11 @@ pub type Omen = rescue | danger
 pub data Mark { gain: Int = 0, omen: Omen? = none }
 
 pub fn marks_for(game: Game, slot: Slot, turns: Turns) -> Map<Hex, Mark> {
+  claim every site: Hex { result.has(site) == game.allows(site) }
+  claim every site, mark in result {
+    agrees(mark, Forecast(game, none), Forecast(game, Move { slot, turns, site }))
+  }
+
   var marks = Map<Hex, Mark>()
   if game.is_over() { return marks }
   idle = Forecast(game, none)
@@ -18,6 +23,12 @@ pub fn marks_for(game: Game, slot: Slot, turns: Turns) -> Map<Hex, Mark> {
   }
 
   marks
+}
+
+spec fn agrees(mark: Mark, idle: Forecast, aimed: Forecast) -> Bool {
+  idle.shrimp_by_tide.sum() + mark.gain == aimed.shrimp_by_tide.sum()
+    and (mark.omen == :rescue) == (idle.raises_alarm() and not aimed.raises_alarm())
+    and (mark.omen == :danger) == (aimed.raises_alarm() and not idle.raises_alarm())
 }
 
 fn mark_between(idle: Forecast, aimed: Forecast) -> Mark {
