@@ -42,7 +42,7 @@ h2 small { color: var(--muted-foreground); font: 0.85rem var(--font-sans); lette
   background: var(--night);
 }
 
-.panel > footer > * { align-items: center; gap: 5px; padding-inline: 4px; font-size: 0.875rem; white-space: nowrap }
+.panel > footer > * { align-content: center; gap: 5px; padding-inline: 4px; font-size: 0.875rem; white-space: nowrap }
 
 /* This keeps the focus clear of the footer. */
 .panel > section button { scroll-margin-bottom: 64px }
