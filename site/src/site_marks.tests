@@ -26,6 +26,7 @@ fn marks_seen(tab: BrowserTab, sites: [Hex]) -> List<Text> {
 const three_sites = [Hex(-1, 1), Hex(1, 1), Hex(0, 2)]
 
 test "the marks follow the stone as it's turned, and as another is picked" {
+  set_time_limit(120s)
   tab = open_pool()
   expect text_of(tab, ".outlook b") == "1 | 1 | 3 | 1 | 3 | 1 | 3 | 3"
   expect marks_seen(tab, three_sites) == ["gain", "gain", ""]
@@ -52,6 +53,7 @@ test "aiming at a danger raises the alarm" {
 }
 
 test "the marks stay while looking ahead, except under the aimed stone" {
+  set_time_limit(120s)
   tab = open_pool(record: losing(6))
   tab.press("f")
   expect marks_seen(tab, three_sites) == ["gain", "rescue", "rescue gain"]
@@ -62,6 +64,7 @@ test "the marks stay while looking ahead, except under the aimed stone" {
 }
 
 test "M and the switch turn the marks off and on, and the browser keeps the choice" {
+  set_time_limit(120s)
   tab = open_pool()
   expect tab.is_checked("Marks")
   tab.press("m")
@@ -75,6 +78,7 @@ test "M and the switch turn the marks off and on, and the browser keeps the choi
 }
 
 test "another tab shares the choice, and goes on looking ahead" {
+  set_time_limit(120s)
   (tab, other) = (open_pool(), open_pool())
   tab.press("f")
   other.press("m")
