@@ -48,3 +48,21 @@ test "a game that was won without a shrimp still is" {
   game = islands_0.replay()
   expect game.is_won() and game.score() == 0 and covers(game) == [75, 51, 6]
 }
+
+test "a game that was saved with eight shapes is still dealt the same stones, to the last" {
+  text = `{"shore":"islands","seed":20878,"moves":[],"waiting":` + json.encode(islands_40.moves)
+  record = json.decode<Record>(text + "}")
+  var game = record.replay()
+  var dealt = game.hand.map(shape => shape.label)
+  for move in record.waiting {
+    expect game.play(move)
+    dealt.push(game.hand[move.slot].label)
+  }
+
+  expect dealt.chunks(8).map(round => round.join(" ")) == [
+    "Ledge Cove Slab Wall Twins Nook Knuckle Neck",
+    "Wall Cove Neck Knuckle Slab Nook Twins Ledge",
+    "Nook Ledge Twins Slab Knuckle Wall Neck Cove",
+    "Slab Twins Nook",
+  ]
+}
