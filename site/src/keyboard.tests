@@ -84,7 +84,7 @@ fn reachable(open: [Hex], start: Hex) -> Set<Hex> {
 test "the arrow keys can reach every open site" {
   set_time_limit(120s)
   for seed in 0..300 {
-    var game = Game(Shore.all[seed % 3], seed), rng = random.new(seed)
+    var game = Game(Shore.all[seed % 3], :nine_shapes, seed), rng = random.new(seed)
     while not game.is_over() {
       open = open_sites(game.pool)
       expect reachable(open, game.last_laid?.0 else Hex {}) == Set.of(open)

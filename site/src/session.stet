@@ -11,7 +11,7 @@ import ./rules/rewards { keep_best }
 import ./rules/shore { Shore }
 import ./rules/stone { Turns }
 
-var first_record = Record { shore: :cradle, seed: todays_seed() }
+var first_record = Record.for_new_game(:cradle, todays_seed())
 
 // Only the moves are saved. The game is played again from them, so it always keeps the rules.
 live saved = storage.slot("game", @first_record, on.outside_change: put_down())
@@ -130,7 +130,7 @@ fn finish_move(move: Move) {
 
 pub fn start(shore: Shore, uses_todays_stones: Bool) {
   seed = if uses_todays_stones { todays_seed() } else { Random.below(1_000_000_000) }
-  @saved.set(Record { shore, seed })
+  @saved.set(Record.for_new_game(shore, seed))
   put_down()
 }
 

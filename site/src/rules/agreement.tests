@@ -1,5 +1,6 @@
 // Plays the game and its plain model side by side.
 import random
+import ./deal { Deal }
 import ./forecast { Forecast }
 import ./game { Game, Move, Record }
 import ./glimpse { glimpse_of }
@@ -7,6 +8,7 @@ import ./hex { Hex }
 import ./marks { marks_for }
 import ./model { Cell, Model, Spot }
 import ./pool { Pool }
+import ./samples { cradle_106 }
 import ./shore { Shore }
 import ./species { Species }
 
@@ -49,11 +51,12 @@ fn any_move(edit rng: random.Rng) -> Move {
   }
 }
 
-test "in every pool, any moves do just what they do in the model" (seed: Int) {
+test "in every pool and deal, any moves do just what they do in the model" (seed: Int) {
   set_time_limit(120s)
+  deal = each(Deal.eight_shapes, Deal.nine_shapes)
   for shore in Shore.all {
-    var game = Game(shore, seed), model = Model(shore.name, seed)
-    var record = Record { shore, seed }, rng = random.stream(seed, Int(shore))
+    var game = Game(shore, deal, seed), model = Model(shore.name, deal.name, seed)
+    var record = Record { shore, deal, seed }, rng = random.stream(seed, Int(shore))
     expect_the_same(game, model)
     while not model.is_over() {
       move = any_move(edit rng)
@@ -68,6 +71,16 @@ test "in every pool, any moves do just what they do in the model" (seed: Int) {
 
     expect_the_same(record.replay(), model)
   }
+}
+
+test "the sample game with nine shapes does just what it does in the model" {
+  var model = Model("cradle", "nine_shapes", cradle_106.seed)
+  for move in cradle_106.moves {
+    model = with_laid(model, move)
+    model.bring_tide()
+  }
+
+  expect_the_same(cradle_106.replay(), model)
 }
 
 fn expect_it_comes_true(forecast: Forecast, take model: Model) {
@@ -85,10 +98,12 @@ fn expect_it_comes_true(forecast: Forecast, take model: Model) {
   expect forecast.least_cover == "scm".bytes.map(crust => model.cover(crust)).min()
 }
 
-// Plays four games in each pool, and calls `check` before each move.
+// Plays four games in each pool with each deal, and calls `check` before each move.
 fn at_each_random_move(check: fn(Game, Move, Model)) {
   (shore, seed) = (each(Shore.cradle, Shore.islands, Shore.chase), each(1..=4))
-  var game = Game(shore, seed), model = Model(shore.name, seed), rng = random.new(seed)
+  deal = each(Deal.eight_shapes, Deal.nine_shapes)
+  var game = Game(shore, deal, seed), model = Model(shore.name, deal.name, seed)
+  var rng = random.new(seed)
   while not model.is_over() {
     move = any_move(edit rng)
     if not game.allows(move.site) { continue }

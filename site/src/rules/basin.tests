@@ -30,7 +30,7 @@ test "the same stones grow the same way, in whatever order they were laid" {
   var rng = random.new(each(1..=10))
   var stones = List<(Hex, Stone)>()
   for site in sites {
-    pattern = Shape.all[rng.below(8)].pattern
+    pattern = Shape.all[rng.below(Shape.all.size)].pattern
     stones.push((site, Stone(pattern, turns: rng.below(6), crust: Species.all.get(rng.below(4)))))
   }
 

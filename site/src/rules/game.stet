@@ -1,7 +1,7 @@
 // A whole game: the hand, the moves, the score and the ending.
 import json { Json }
-import random
 import ./basin { is_open, with_stone }
+import ./deal { Deal }
 import ./hex { Hex }
 import ./pool { Pool }
 import ./shore { Shore }
@@ -28,23 +28,16 @@ pub type Game {
   claim @shrimp_by_tide.size <= 24 <= @bag.size
   claim every count in @shrimp_by_tide { count >= 0 }
 
-// The seed decides the order of the stones. Nothing else in the game is left to chance.
-pub fn Game.new(shore: Shore, seed: Int) -> Game {
+// The deal and the seed decide the stones. Nothing else in the game is left to chance.
+pub fn Game.new(shore: Shore, deal: Deal, seed: Int) -> Game {
   claim result.pool == shore.first_pool() and result.tides() == 0 and result.score() == 0
 
-  shapes = shuffled_shapes(seed)
+  shapes = deal.stones(seed, hand_size + last_tide)
   Game {
     pool: shore.first_pool(),
     hand: [shapes[0], shapes[1], shapes[2]],
     bag: shapes[hand_size..],
   }
-}
-
-// Each round has one of every shape, so nobody waits long for a crevice.
-fn shuffled_shapes(seed: Int) -> List<Shape> {
-  var rng = random.new(seed), shapes = List<Shape>()
-  while shapes.size < hand_size + last_tide { shapes += rng.sample(Shape.all, Shape.all.size) }
-  shapes
 }
 
 pub fn Game.tides(self) -> Int { @shrimp_by_tide.size }
@@ -128,19 +121,32 @@ pub fn Game.play(edit self, move: Move) -> Bool {
 
 // All that it takes to play a game over again. Moves that were taken back are `waiting`, in the
 // order in which they'd be redone.
-pub data Record { shore: Shore, seed: Int, moves: List<Move> = [], waiting: List<Move> = [] }
+pub data Record {
+  shore: Shore,
+  seed: Int,
+  moves: List<Move> = [],
+  waiting: List<Move> = [],
+
+  // A save that names no deal is from before there were Triplets.
+  deal: Deal = :eight_shapes,
+}
+
 pub Record is Json
+
+pub fn Record.for_new_game(shore: Shore, seed: Int) -> Record {
+  Record { shore, seed, deal: :nine_shapes }
+}
 
 // It stops at a move that isn't allowed, which only a damaged record has.
 pub fn Record.replay(self) -> Game {
-  claim identical(result, game_after(@shore, @seed, @moves))
+  claim identical(result, game_after(@shore, @deal, @seed, @moves))
   claim if @moves.get(result.tides()) is some(refused) { not result.allows(refused.site) }
 
-  var game = Game(@shore, @seed)
+  var game = Game(@shore, @deal, @seed)
   for i, move in @moves {
-    invariant game.tides() == i and identical(game, game_after(@shore, @seed, @moves[..i]))
+    invariant game.tides() == i and identical(game, game_after(@shore, @deal, @seed, @moves[..i]))
 
-    proof a_refusal_ends_the_replay(@shore, @seed, @moves, i + 1)
+    proof a_refusal_ends_the_replay(@shore, @deal, @seed, @moves, i + 1)
     if not game.play(move) { break }
   }
 
@@ -148,22 +154,22 @@ pub fn Record.replay(self) -> Game {
 }
 
 // A move is only tried if all those before it were allowed.
-spec fn game_after(shore: Shore, seed: Int, moves: [Move]) -> Game {
+spec fn game_after(shore: Shore, deal: Deal, seed: Int, moves: [Move]) -> Game {
   claim result.tides() <= moves.size
 
-  move = moves.last() else return Game(shore, seed)
-  var game = game_after(shore, seed, moves[..moves.size - 1])
+  move = moves.last() else return Game(shore, deal, seed)
+  var game = game_after(shore, deal, seed, moves[..moves.size - 1])
   if game.tides() == moves.size - 1 { _ = game.play(move) }
   game
 }
 
-proof fn a_refusal_ends_the_replay(shore: Shore, seed: Int, moves: [Move], count: Int) {
+proof fn a_refusal_ends_the_replay(shore: Shore, deal: Deal, seed: Int, moves: [Move], count: Int) {
   require 0 <= count <= moves.size
 
-  spec stopped = game_after(shore, seed, moves[..count])
-  claim if stopped.tides() < count { identical(game_after(shore, seed, moves), stopped) }
+  spec stopped = game_after(shore, deal, seed, moves[..count])
+  claim if stopped.tides() < count { identical(game_after(shore, deal, seed, moves), stopped) }
 
   if count < moves.size {
-    a_refusal_ends_the_replay(shore, seed, moves[..moves.size - 1], count)
+    a_refusal_ends_the_replay(shore, deal, seed, moves[..moves.size - 1], count)
   }
 }

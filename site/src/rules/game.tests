@@ -1,32 +1,33 @@
+import random
 import ./basin { open_sites }
 
 fn move_to(q: Int, r: Int, slot: Slot = 0) -> Move { Move { slot, turns: 0, site: Hex(q, r) } }
 
 test "every pool begins with all three alive" {
-  game = Game(each(Shore.cradle, Shore.islands, Shore.chase), 1)
+  game = Game(each(Shore.cradle, Shore.islands, Shore.chase), :nine_shapes, 1)
   expect not game.is_over() and game.score() == 0 and game.pool.patches.size == 21
 }
 
 test "a stone can't go on another, in open water or outside the basin" {
-  var game = Game(:cradle, 1)
+  var game = Game(:cradle, :nine_shapes, 1)
   expect not game.play(each(move_to(0, 0), move_to(-2, 0), move_to(4, 0)))
-  expect game == Game(:cradle, 1)
+  expect game == Game(:cradle, :nine_shapes, 1)
 }
 
 test "a stone that's played is replaced, and the other two stay" {
-  var game = Game(:cradle, 1)
-  shapes = shuffled_shapes(1)
+  var game = Game(:cradle, :nine_shapes, 1)
+  shapes = Deal.nine_shapes.stones(1, 27)
   expect game.play(move_to(-1, 0, slot: 1)) and game.play(move_to(-2, 0, slot: 2))
   expect game.hand == [shapes[0], shapes[3], shapes[4]]
 }
 
-test "each round of the bag has every shape, in an order that the seed picks" {
-  expect Set.of(shuffled_shapes(1)[8..16]).size == 8
-  expect shuffled_shapes(1) != shuffled_shapes(2)
-}
-
-test "any game ends by its last tide, and always has a move until then" (shore: Shore, seed: Int) {
-  var game = Game(shore, seed), record = Record { shore, seed }, rng = random.new(seed), score = 0
+test "any game ends by its last tide, and always has a move until then" (
+  shore: Shore,
+  deal: Deal,
+  seed: Int,
+) {
+  var game = Game(shore, deal, seed), record = Record { shore, deal, seed }
+  var rng = random.new(seed), score = 0
   while not game.is_over() {
     site = rng.choice(open_sites(game.pool)) else panic("there's nowhere to go")
     move = Move { slot: rng.below(3), turns: rng.below(6), site }

@@ -1,9 +1,11 @@
+import ./deal { Deal }
 import ./samples { losing }
 import ./shore { Shore }
 
 test "following the hints keeps each pool alive, and earns a second star" {
   set_time_limit(120s)
-  var game = Game(each(Shore.cradle, Shore.islands, Shore.chase), 1)
+  deal = each(Deal.eight_shapes, Deal.nine_shapes)
+  var game = Game(each(Shore.cradle, Shore.islands, Shore.chase), deal, 1)
   while suggest(game) is some(move) { expect game.play(move) }
   expect game.is_won() and game.score() >= 40
 }
@@ -16,7 +18,7 @@ test "a hint saves a crust that would otherwise die" {
 
 test "the hints are those that a forecast of four tides gave" {
   set_time_limit(120s)
-  var game = Game(:cradle, 1)
+  var game = Game(:cradle, :eight_shapes, 1)
   while suggest(game) is some(move) { expect game.play(move) }
   expect game.shrimp_by_tide
     == [1, 1, 3, 2, 6, 6, 4, 2, 8, 6, 5, 5, 1, 3, 5, 7, 6, 8, 5, 7, 5, 5, 6, 8]

@@ -5,6 +5,7 @@ import ./game { Move, Record }
 spec fn keeps_every_move(before: Record, after: Record) -> Bool {
   after.moves + after.waiting == before.moves + before.waiting
     and after.shore == before.shore
+    and after.deal == before.deal
     and after.seed == before.seed
 }
 

@@ -1,9 +1,9 @@
 import json
 import ./hex { Hex }
-import ./samples { chase_39, first_moves, islands_40, losing, taken_back_to, winning }
+import ./samples { chase_39, cradle_106, first_moves, islands_40, losing, taken_back_to, winning }
 
 test "Undo and then Redo gives back the same game, at every tide" {
-  whole = each(winning(24), losing(10), islands_40, chase_39)
+  whole = each(winning(24), losing(10), islands_40, chase_39, cradle_106)
   var record = copy whole
   for tide in reverse 0..whole.moves.size {
     before = record.replay()

@@ -19,9 +19,20 @@ pub data Model {
 
 const clockwise = [(1, 0), (0, 1), (-1, 1), (-1, 0), (0, -1), (1, -1)]
 
-const patterns: List<Text> = [
+const older_patterns: List<Text> = [
   ".......", ".o.....", ".o..o..", "^^..^..", ".^^.^^.", ".^o^...", "^......", ".^^.o..",
 ]
+
+// Three crevices, on every other patch of the rim, starting where the Nook has its own.
+const triplets = ".o.o.o."
+
+fn patterns_in(deal: Str) -> List<Text> {
+  match deal {
+    "eight_shapes" => older_patterns
+    "nine_shapes" => older_patterns + [triplets]
+    else => panic("the model has no such deal")
+  }
+}
 
 // The sites and patterns of sponge's stone, coral's and sea mat's.
 fn first_stones(shore: Str) -> [(Spot, Str); 3] {
@@ -33,10 +44,11 @@ fn first_stones(shore: Str) -> [(Spot, Str); 3] {
   }
 }
 
-pub fn Model.new(shore: Str, seed: Int) -> Model {
+pub fn Model.new(shore: Str, deal: Str, seed: Int) -> Model {
   var model = Model {}, rng = random.new(seed)
   for i, (site, pattern) in first_stones(shore) { model.put(site, pattern, 0, "scm"[i]) }
-  for _ in 0..4 { model.bag += rng.sample(patterns, 8) }
+  patterns = patterns_in(deal)
+  for _ in 0..4 { model.bag += rng.sample(patterns, patterns.size) }
   for _ in 0..3 { model.hand.push(model.bag.remove(0)) }
   model
 }

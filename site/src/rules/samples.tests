@@ -50,6 +50,16 @@ pub const cradle_79 = record_of(:cradle, 20879, [
   (1, 1, 3, -2), (0, 3, -1, -2), (1, 1, 3, 0), (1, 5, -2, 0), (0, 1, -3, 0), (0, 2, 0, 2),
 ])
 
+// This one alone is dealt nine shapes. Its first stone is the Triplets.
+pub const cradle_106 = Record { ..record_of(:cradle, 20878, moves_to_106), deal: :nine_shapes }
+
+const moves_to_106 = [
+  (0, 1, 1, 1), (0, 0, -1, 1), (0, 2, 1, -1), (0, 4, 0, 2), (0, 0, 0, -1), (0, 3, -1, 0),
+  (1, 0, 2, -2), (1, 5, -2, 1), (0, 0, 2, -3), (0, 0, 1, -3), (0, 0, 2, 0), (0, 0, -1, 2),
+  (0, 0, 0, -3), (0, 1, 2, -1), (0, 1, 3, -1), (0, 0, -2, 2), (0, 0, 3, -3), (0, 2, -2, 3),
+  (0, 0, -1, -2), (0, 3, 3, -2), (0, 0, 0, -2), (0, 0, -1, 3), (0, 0, 1, -2), (0, 0, -2, -1),
+]
+
 // The Ledge that's now in the hand would doom sea mat at one site.
 pub const chase_5 =
   record_of(:chase, 1, [(2, 0, 0, -2), (2, 2, -2, 1), (2, 0, 1, 0), (2, 0, 0, 0), (0, 0, -1, -1)])

@@ -2,7 +2,9 @@
 // that people have in progress. They're written out, since the model shares the game's shuffler.
 import json
 import ./game { Game, Record }
-import ./samples { chase_39, cradle_79, first_moves, islands_0, islands_40, taken_back_to }
+import ./samples {
+  chase_39, cradle_106, cradle_79, first_moves, islands_0, islands_40, taken_back_to,
+}
 import ./species { Species }
 
 fn covers(game: Game) -> List<Int> { Species.all.map(species => game.pool.cover(species)) }
@@ -49,9 +51,9 @@ test "a game that was won without a shrimp still is" {
   expect game.is_won() and game.score() == 0 and covers(game) == [75, 51, 6]
 }
 
-test "a game that was saved with eight shapes is still dealt the same stones, to the last" {
-  text = `{"shore":"islands","seed":20878,"moves":[],"waiting":` + json.encode(islands_40.moves)
-  record = json.decode<Record>(text + "}")
+// The names of a save's stones, as its waiting moves bring them into the hand.
+fn rounds_dealt(text: Str, round_size: Size) -> List<Text> {
+  record = json.decode<Record>(text)
   var game = record.replay()
   var dealt = game.hand.map(shape => shape.label)
   for move in record.waiting {
@@ -59,10 +61,31 @@ test "a game that was saved with eight shapes is still dealt the same stones, to
     dealt.push(game.hand[move.slot].label)
   }
 
-  expect dealt.chunks(8).map(round => round.join(" ")) == [
+  dealt.chunks(round_size).map(round => round.join(" "))
+}
+
+test "a game that was saved with eight shapes is still dealt the same stones, to the last" {
+  text = `{"shore":"islands","seed":20878,"moves":[],"waiting":` + json.encode(islands_40.moves)
+  expect rounds_dealt(text + "}", 8) == [
     "Ledge Cove Slab Wall Twins Nook Knuckle Neck",
     "Wall Cove Neck Knuckle Slab Nook Twins Ledge",
     "Nook Ledge Twins Slab Knuckle Wall Neck Cove",
     "Slab Twins Nook",
   ]
+}
+
+test "a game that was saved with nine shapes is still dealt the same stones, to the last" {
+  text = `{"shore":"cradle","seed":20878,"deal":"nine_shapes","moves":[],"waiting":`
+  expect rounds_dealt(text + json.encode(cradle_106.moves) + "}", 9) == [
+    "Triplets Knuckle Slab Wall Twins Cove Nook Ledge Neck",
+    "Cove Neck Ledge Knuckle Nook Slab Twins Wall Triplets",
+    "Slab Ledge Knuckle Nook Twins Triplets Neck Wall Cove",
+  ]
+}
+
+test "a game that was saved with nine shapes still plays out the same" {
+  game = cradle_106.replay()
+  expect game.shrimp_by_tide
+    == [1, 1, 3, 3, 7, 4, 2, 4, 4, 3, 3, 2, 1, 7, 7, 7, 5, 3, 5, 9, 8, 8, 3, 6]
+  expect game.is_won() and covers(game) == [46, 62, 33]
 }

@@ -13,6 +13,7 @@ pub table Shape | label: Str | pattern: Str {
   cove          | "Cove"     | ".^o^..."
   knuckle       | "Knuckle"  | "^......"
   ledge         | "Ledge"    | ".^^.o.."
+  triplets      | "Triplets" | ".o.o.o."
 }
 
 // Sixths of a full turn, clockwise.

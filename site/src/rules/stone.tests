@@ -10,4 +10,14 @@ test "a crust covers all of a stone but its ridges" {
   expect stone.patches[2] == Patch { ground: :face, crust: :coral }
 }
 
+test "the Triplets have a crevice where the Nook has, and on every other patch from there" {
+  triplets = Stone(Shape.triplets.pattern)
+  expect triplets.patches.all(patch => patch.crust is none)
+  expect triplets.patches.map(patch => patch.ground)
+    == [:face, :crevice, :face, :crevice, :face, :crevice, :face]
+  expect Stone(Shape.nook.pattern).patches[1].ground == :crevice
+  expect Stone(Shape.triplets.pattern, turns: 1) != triplets
+  expect Stone(Shape.triplets.pattern, turns: 2) == triplets
+}
+
 expect Shape.all.all(shape => shape.pattern.size == 7)
