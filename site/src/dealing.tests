@@ -1,12 +1,85 @@
 // Which stones the page deals.
 import json
-import test_tabs { BrowserTab }
-import ./player { open_with_saved, play, text_of }
-import ./rules/samples { islands_40, losing }
+import test_tabs { BrowserTab, css, wait }
+import ./player { click_site, open_pool, open_with_saved, play, saved_record, text_of }
+import ./rules/samples { cradle_106, first_moves, islands_40, losing, taken_back_to }
+import ./rules/shore { Shore }
+import ./rules/hex { Hex }
 
 with test_tabs
 
 fn hand(tab: BrowserTab) -> Text { text_of(tab, ".stones button") }
+
+const nine_names: List<Text> = [
+  "Cove", "Knuckle", "Ledge", "Neck", "Nook", "Slab", "Triplets", "Twins", "Wall",
+]
+
+fn start(tab: BrowserTab, shore: Shore, uses_todays_stones: Bool = true) {
+  tab.click("New pool")
+  if not uses_todays_stones { tab.click("Today's stones, in the same order for everyone") }
+  tab.click(css(".shores b", text: shore.label))
+}
+
+test "a new game that's won has had two rounds of all nine shapes, and then no repeat" {
+  set_time_limit(300s)
+  tab = open_pool()
+  tab.set_reduced_motion(true)
+  start(tab, :cradle, uses_todays_stones: each(true, false))
+  var dealt = tab.texts(css(".stones button"))
+  for tide in 1..=24 {
+    for key in ["h", "enter"] { tab.press(key) }
+    slot = saved_record(tab).moves[tide - 1].slot
+    if tide < 24 { dealt.push(tab.texts(css(".stones button"))[slot]) }
+  }
+
+  expect text_of(tab, ".ending h2") == "All three lived!"
+  expect dealt[..9].sorted() == nine_names and dealt[9..18].sorted() == nine_names
+  expect Set.of(dealt[18..]).size == 8
+}
+
+test "a first visit, and today's stones in any pool, bring the same stones in the same order" {
+  set_time_limit(240s)
+  tab = open_with_saved(none)
+  chosen = each(none, some(Shore.cradle), some(Shore.islands), some(Shore.chase))
+  if chosen is some(shore) { start(tab, shore) }
+  expect hand(tab) == "Triplets | Knuckle | Slab"
+
+  // These sites are open in every pool.
+  for (key, site) in [("2", Hex(2, -1)), ("3", Hex(3, -1)), ("1", Hex(3, -2))] {
+    tab.press(key)
+    click_site(tab, site)
+  }
+
+  expect hand(tab) == "Cove | Wall | Twins"
+}
+
+test "a save that can't be read gives a new game with nine shapes" {
+  set_time_limit(120s)
+  tab = open_with_saved(each("nonsense", `{"shore":"cradle","seed":1,"deal":"ten_shapes"}`))
+  expect hand(tab) == "Triplets | Knuckle | Slab"
+}
+
+test "a game with nine shapes keeps them through its time-lapse, Try again and a reload" {
+  set_time_limit(120s)
+  tab = open_pool(record: cradle_106)
+  tab.click("Watch it grow")
+  wait(5s)
+  expect text_of(tab, ".scoreboard dd") == "15 | 7 | 5 of 24"
+  tab.click("Try again")
+  tab.reload()
+  expect hand(tab) == "Triplets | Knuckle | Slab"
+  expect saved_record(tab) == taken_back_to(cradle_106, 0)
+}
+
+test "tabs that are open together follow a change of deal, though the seed is the same" {
+  set_time_limit(120s)
+  tabs = [0, 1].map(_ => open_pool(record: first_moves(islands_40, 0)))
+  expect hand(tabs[1]) == "Ledge | Cove | Slab"
+  start(tabs[0], :islands)
+  expect hand(tabs[1]) == "Triplets | Knuckle | Slab"
+  click_site(tabs[1], Hex(0, 0))
+  expect hand(tabs[0]) == "Wall | Knuckle | Slab" and saved_record(tabs[0]).deal == :nine_shapes
+}
 
 test "a game that was saved with eight shapes keeps them, even with today's seed and no moves" {
   set_time_limit(120s)
