@@ -40,9 +40,9 @@ class Pictures(unittest.TestCase):
     def setUp(self):
         self.tab = self.enterContext(blank_tab())
 
-    def open_cradle(self, moves):
+    def open_cradle(self, moves, **fields):
         moves = [{"slot": slot, "turns": turns, "site": {"q": q, "r": r}} for slot, turns, q, r in moves]
-        game = json.dumps({"shore": "cradle", "seed": 1, "moves": moves})
+        game = json.dumps({"shore": "cradle", "seed": 1, "moves": moves, **fields})
         source = f"localStorage.setItem('game', '{game}'); {LIST_TEXTS}"
         self.tab.send("Page.addScriptToEvaluateOnNewDocument", source=source)
         self.tab.visit(site_address())
@@ -72,6 +72,16 @@ class Pictures(unittest.TestCase):
         self.assertEqual(self.numbers(), {"-1,1": "+4", "1,1": "−3"})
         self.press("m")
         self.assertEqual(self.numbers(), {})
+
+    def test_the_triplets_have_the_same_numbers_after_two_turns(self):
+        self.open_cradle([], deal="nine_shapes", seed=20878)
+        unturned = {"0,-1": "+2", "1,-1": "+5", "-1,1": "+7", "1,1": "+10", "0,2": "+1"}
+        turned = {"1,-1": "+1", "-1,1": "+8", "1,1": "−2", "-1,2": "−1", "0,2": "+1"}
+        self.assertEqual(self.numbers(), unturned)
+        self.press("r")
+        self.assertEqual(self.numbers(), turned)
+        self.press("r")
+        self.assertEqual(self.numbers(), unturned)
 
     def test_a_tide_ahead_that_is_redrawn_in_parts_looks_as_it_does_when_drawn_afresh(self):
         self.open_cradle(SIXTEEN_MOVES)

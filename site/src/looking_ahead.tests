@@ -10,10 +10,10 @@ import ./player {
 }
 import ./rules/basin { laid_sites }
 import ./rules/forecast { Forecast }
-import ./rules/game { Record }
+import ./rules/game { Move, Record }
 import ./rules/hex { Hex }
 import ./rules/pool { Pool }
-import ./rules/samples { losing, taken_back_to, winning }
+import ./rules/samples { cradle_106, first_moves, losing, taken_back_to, winning }
 import ./rules/shrimp { Corner, shrimp_in }
 import ./rules/stone { places_under }
 
@@ -94,6 +94,37 @@ test "a tide that's foreseen with a stone aimed is the same once the stone is la
   expect_patches_drawn(tab, foreseen, laid_sites(foreseen))
   expect shrimp_seen(tab, corners_of(foreseen)) == shrimp_in(foreseen)
   expect rings(tab, foreseen) == foreseen_rings
+}
+
+test "the Triplets are foreseen and laid, and come back through Undo, a reload and Redo" {
+  set_time_limit(240s)
+  site = Hex(1, 1)
+  laid = Record { ..cradle_106, moves: [Move { slot: 0, turns: 0, site }] }
+  tab = open_pool(record: first_moves(cradle_106, 0))
+  tab.set_reduced_motion(true)
+  tap_site(tab, site)
+  expect tab.texts(css(".outlook b")).map(it => it.cut(' ').0).join(" ") == "1 1 3 1 5 4 7 4"
+  press_tide(tab, 8)
+  expect patches(tab) == "11 | 11 | 2" and shrimp_and_outlines(tab, laid) == (4, 2)
+  shrimp = shrimp_in(Forecast(laid.replay(), none).pools[6])
+  crevices = [1, 3, 5].map(i => look_beside_shrimp(tab, places_under(site)[i], shrimp))
+  expect crevices.sorted().join("") == "ccs"
+
+  tab.click("Lay stone")
+  expect_triplets_laid(tab, laid)
+  tab.click("Undo")
+  tab.reload()
+  expect text_of(tab, "#tide, .stones button") == "0 of 24 | Triplets | Knuckle | Slab"
+  tab.click("Redo")
+  expect_triplets_laid(tab, laid)
+}
+
+fn expect_triplets_laid(tab: BrowserTab, laid: Record) {
+  expect text_of(tab, "#score, #tide") == "1 | 1 of 24" and patches(tab) == "6 | 7 | 7"
+  expect text_of(tab, ".stones button") == "Wall | Knuckle | Slab" and saved_record(tab) == laid
+  wait(1s)
+  pool = laid.replay().pool
+  expect_patches_drawn(tab, pool, laid_sites(pool))
 }
 
 test "F and Shift+F step through the forecast, and leave the waiting moves for Redo" {

@@ -3,7 +3,7 @@ import ./art/layout { corner_point, patch_middle }
 import ./art/point { Point }
 import ./player { aim_at, click_site, color_at, look_at_point, open_pool, play, text_of }
 import ./rules/hex { Hex }
-import ./rules/samples { losing, winning }
+import ./rules/samples { cradle_106, first_moves, losing, winning }
 import ./rules/shrimp { Corner }
 
 with test_tabs
@@ -23,6 +23,15 @@ test "the panel tells of a death in five tides, and the alarm waits until it's f
   expect tab.count(css(".alarm, .outlook p.loss")) == 0
   play(tab, losing(6).moves[5..])
   expect tab.texts(css(".alarm, .outlook p.loss")) == ["Sea mat would die out in 4 tides!"; 2]
+}
+
+test "the Triplets, turned once, would cost sea mat its life in 7 tides, with no alarm" {
+  tab = open_pool(record: first_moves(cradle_106, 0))
+  tab.click("Turn")
+  aim_at(tab, Hex(1, 1))
+  expect text_of(tab, ".outlook b") == "1 | 1 | 3 | 3 +2 | 5 +2 | 1 | 0 −3"
+  expect text_of(tab, ".outlook p") == "Sea mat would die out in 7 tides!"
+  expect tab.count(css(".alarm, .outlook p.loss")) == 0
 }
 
 test "aiming shows an arrow where sponge would grow onto the new stone" {

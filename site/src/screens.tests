@@ -3,10 +3,11 @@ import random
 import test_tabs { BoundingBox, BrowserTab, css }
 import ./art/layout { patch_middle, site_middle, site_outline }
 import ./art/point { Point }
-import ./player { open_pool, pixel_in, pixel_of }
+import ./player { open_pool, pixel_in, pixel_of, text_of }
 import ./rules/basin { sites }
 import ./rules/game { Record }
-import ./rules/samples { first_moves, islands_40, losing, winning }
+import ./rules/hex { Hex }
+import ./rules/samples { cradle_106, first_moves, islands_40, losing, three_triplets, winning }
 import ./rules/stone { places_under }
 
 with test_tabs
@@ -124,6 +125,37 @@ test "a phone on its side shows all that it takes to follow a hint, and to look 
   tab.click(css(".outlook small", text: "Tide 20"))
   expect tab.count(css(".outlook button")) == 8
   expect_a_move_needs_no_scrolling(tab, width, height)
+}
+
+// Reads the first stone of the hand in the order of its pattern, with `o` for a crevice's black.
+fn first_picture(tab: BrowserTab) -> Text {
+  picture = css(".stones button:first-child canvas")
+  width = tab.bounding_box(picture).width
+  letters = places_under(Hex {}).map(place => {
+    pixel = Point(width, width) / 2.0 + (patch_middle(place) - Point(0.0, 7.0)) * (width / 185.0)
+    color = tab.color_at(picture, pixel.x, pixel.y)
+    if color.a == 0 { "~" } else if color.r < 30 { "o" } else if color.r > 120 { "." } else { "?" }
+  })
+
+  letters.join("")
+}
+
+test "a phone shows the Triplets' crevices and their whole name, even in a hand of three" {
+  set_time_limit(240s)
+  (width, height) = each((640, 360), (360, 640))
+  (record, names) = each(
+    (first_moves(cradle_106, 0), "Triplets | Knuckle | Slab"),
+    (three_triplets, "Triplets | Triplets | Triplets"),
+  )
+  tab = open_pool(record: record, has_touch_screen: true)
+  tab.press("down")
+  expect_a_move_needs_no_scrolling(tab, width, height)
+  expect text_of(tab, ".stones button") == names and first_picture(tab) == ".o.o.o."
+
+  // A long name mustn't squeeze its picture either.
+  expect tab.bounding_boxes(css(".stones canvas")).all(box => box.width == 48.0)
+  tab.tap("Turn")
+  expect first_picture(tab) == "..o.o.o"
 }
 
 test "a move still needs no scrolling after an ending or a dialog" {

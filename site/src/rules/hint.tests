@@ -1,5 +1,5 @@
 import ./deal { Deal }
-import ./samples { losing }
+import ./samples { losing, three_triplets }
 import ./shore { Shore }
 
 test "following the hints keeps each pool alive, and earns a second star" {
@@ -22,4 +22,12 @@ test "the hints are those that a forecast of four tides gave" {
   while suggest(game) is some(move) { expect game.play(move) }
   expect game.shrimp_by_tide
     == [1, 1, 3, 2, 6, 6, 4, 2, 8, 6, 5, 5, 1, 3, 5, 7, 6, 8, 5, 7, 5, 5, 6, 8]
+}
+
+test "a hint tries the Triplets both ways round, at every site" {
+  game = three_triplets.replay()
+  expect game.hand == [:triplets, :triplets, :triplets]
+  open = open_sites(game.pool)
+  expect distinct_moves(game)
+    == [0, 1].flat_map(turns => open.map(site => Move { slot: 0, turns, site }))
 }

@@ -2,8 +2,8 @@ import ./game { Record }
 import ./samples { chase_5, losing, winning }
 
 // The sites that aren't plain, row by row.
-fn marked(record: Record, turns: Turns = 0) -> List<(Hex, Int, Omen?)> {
-  marks = marks_for(record.replay(), 0, turns)
+fn marked(record: Record, turns: Turns = 0, slot: Slot = 0) -> List<(Hex, Int, Omen?)> {
+  marks = marks_for(record.replay(), slot, turns)
   marks.filter_map((site, mark) => if mark == Mark {} {
     none
   } else {
@@ -16,6 +16,21 @@ test "a site's gain depends on how the stone is turned" {
   expect marked(winning(0)) == [(Hex(-1, 1), 3, none), (Hex(1, 1), 4, none)]
   expect marked(winning(0), turns: 2) == [(Hex(-1, 1), 4, none), (Hex(1, 1), -3, none)]
   expect marked(winning(1)).has((Hex(-1, 1), 8, none))
+}
+
+test "the Triplets have the same marks in any slot, and again after two turns" {
+  (day, slot) = each((20878, 0), (20886, 1), (20882, 2))
+  record = Record.for_new_game(:cradle, day)
+  turns = each(0, 2, 4)
+  expect record.replay().hand[slot] == :triplets
+  expect marked(record, turns: turns, slot: slot) == [
+    (Hex(0, -1), 2, none), (Hex(1, -1), 5, none), (Hex(-1, 1), 7, none), (Hex(1, 1), 10, none),
+    (Hex(0, 2), 1, none),
+  ]
+  expect marked(record, turns: turns + 1, slot: slot) == [
+    (Hex(1, -1), 1, none), (Hex(-1, 1), 8, none), (Hex(1, 1), -2, none), (Hex(-1, 2), -1, none),
+    (Hex(0, 2), 1, none),
+  ]
 }
 
 test "there's a rescue only once there's an alarm" {

@@ -50,14 +50,26 @@ pub const cradle_79 = record_of(:cradle, 20879, [
   (1, 1, 3, -2), (0, 3, -1, -2), (1, 1, 3, 0), (1, 5, -2, 0), (0, 1, -3, 0), (0, 2, 0, 2),
 ])
 
-// This one alone is dealt nine shapes. Its first stone is the Triplets.
+// These two alone are dealt nine shapes. Each begins with the Triplets in its first slot.
 pub const cradle_106 = Record { ..record_of(:cradle, 20878, moves_to_106), deal: :nine_shapes }
+
+pub const three_triplets = Record {
+  ..record_of(:cradle, 20885, moves_to_three_triplets),
+  deal: :nine_shapes,
+}
 
 const moves_to_106 = [
   (0, 1, 1, 1), (0, 0, -1, 1), (0, 2, 1, -1), (0, 4, 0, 2), (0, 0, 0, -1), (0, 3, -1, 0),
   (1, 0, 2, -2), (1, 5, -2, 1), (0, 0, 2, -3), (0, 0, 1, -3), (0, 0, 2, 0), (0, 0, -1, 2),
   (0, 0, 0, -3), (0, 1, 2, -1), (0, 1, 3, -1), (0, 0, -2, 2), (0, 0, 3, -3), (0, 2, -2, 3),
   (0, 0, -1, -2), (0, 3, 3, -2), (0, 0, 0, -2), (0, 0, -1, 3), (0, 0, 1, -2), (0, 0, -2, -1),
+]
+
+// These keep each round's Triplets, until they fill the hand.
+const moves_to_three_triplets = [
+  (1, 0, 1, 1), (1, 0, -1, 1), (1, 0, 1, -1), (1, 2, 0, 2), (1, 2, 2, -1), (1, 4, 2, 0),
+  (1, 0, -1, 0), (2, 0, 1, -2), (2, 0, 2, -2), (2, 0, 3, -2), (2, 0, 0, -1), (2, 5, 0, -2),
+  (2, 0, 1, -3), (2, 0, 0, -3), (2, 1, -1, 2), (2, 0, 2, -3), (2, 0, 3, -3), (2, 0, -1, -2),
 ]
 
 // The Ledge that's now in the hand would doom sea mat at one site.
