@@ -1,7 +1,7 @@
 // A whole game: the hand, the moves, the score and the ending.
 import json { Json }
 import ./basin { is_open, with_stone }
-import ./deal { Deal }
+import ./deal { Deal, is_in_rounds_of_nine }
 import ./hex { Hex }
 import ./pool { Pool }
 import ./shore { Shore }
@@ -31,14 +31,18 @@ pub type Game {
 // The deal and the seed decide the stones. Nothing else in the game is left to chance.
 pub fn Game.new(shore: Shore, deal: Deal, seed: Int) -> Game {
   claim result.pool == shore.first_pool() and result.tides() == 0 and result.score() == 0
+  claim result.stones() == deal.stones(seed)
 
-  shapes = deal.stones(seed, hand_size + last_tide)
+  shapes = deal.stones(seed)
   Game {
     pool: shore.first_pool(),
     hand: [shapes[0], shapes[1], shapes[2]],
     bag: shapes[hand_size..],
   }
 }
+
+// Before the first move, this is every stone in the order in which it comes.
+spec fn Game.stones(self) -> [Shape] { @hand[..] + @bag[..] }
 
 pub fn Game.tides(self) -> Int { @shrimp_by_tide.size }
 
@@ -134,7 +138,16 @@ pub data Record {
 pub Record is Json
 
 pub fn Record.for_new_game(shore: Shore, seed: Int) -> Record {
+  claim result.shore == shore and result.seed == seed
+  claim result.moves.is_empty() and result.waiting.is_empty()
+  claim is_in_rounds_of_nine(result.replay().stones())
+
   Record { shore, seed, deal: :nine_shapes }
+}
+
+pub proof fn every_pool_is_dealt_alike(one: Shore, other: Shore, seed: Int) {
+  claim Record.for_new_game(one, seed).replay().stones()
+    == Record.for_new_game(other, seed).replay().stones()
 }
 
 // It stops at a move that isn't allowed, which only a damaged record has.

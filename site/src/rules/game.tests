@@ -16,7 +16,7 @@ test "a stone can't go on another, in open water or outside the basin" {
 
 test "a stone that's played is replaced, and the other two stay" {
   var game = Game(:cradle, :nine_shapes, 1)
-  shapes = Deal.nine_shapes.stones(1, 27)
+  shapes = Deal.nine_shapes.stones(1)
   expect game.play(move_to(-1, 0, slot: 1)) and game.play(move_to(-2, 0, slot: 2))
   expect game.hand == [shapes[0], shapes[3], shapes[4]]
 }
