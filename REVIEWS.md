@@ -57,3 +57,48 @@ README.md names each of these, so they aren't counted as bugs. Each was tried, a
 4. **A screen reader that imitates a mouse can lay a stone at the wrong site.** In Three Islands, aim
    elsewhere with the arrows, and send a mouse's click to the middle of the pool. The stone goes to
    (0, 0). Undo takes it back.
+
+## 2027-01-08, at d598805 (a second look)
+
+This looked where the review above didn't. It found one small bug, in the layout with large text, and
+none in the game or its saves. The code hasn't changed, so that review's bug and questions still stand.
+
+### What was tried
+
+All of it was on the built page, in Chromium. Fingers, pens and keyboards were emulated.
+
+- Nine random sessions of 350 steps, in every pool, with and without motion. They mixed mouse, finger,
+  pen and keys with looking ahead, Undo, Redo, reloads and resizing. After every step, the save, score,
+  counts, forecast, picked stone, tide shown and best score agreed with a separate model.
+- Four earlier versions, built and played in each pool. All 24 of their saves, from the middle and the
+  end of a game, opened with the same figures, hand and best score.
+- Taps on a page that's pinched or scrolled, broad taps just beside Lay stone, and double clicks on
+  that button and on a dialog's backdrop. None laid a stray stone.
+- The picture of a tide ahead after many changes of aim, against one drawn afresh, at three pixel
+  densities. Only a few pixels differed. A whole time-lapse showed every tide in order.
+- The browser's own settings: larger text, forced colors, other keyboard layouts and Caps Lock. Also
+  the order of Tab, and a move after printing or after an imitation of translating the page.
+- Windows from 1 by 1 to 3840 by 2160, 600 turns of a stone (under 1 MB more heap), and a hint on a
+  processor slowed ten times (1.2 seconds).
+
+### Bugs
+
+**1. With the browser's text at "Very large", New pool is drawn over Marks, and takes its clicks.** Set
+Chromium's font size to 24, as `chromium --blink-settings=defaultFontSize=24` does. Open the page at
+1366 by 768, and click the word "Marks" in the footer.
+
+- **The right answer:** both labels can be read, and the click turns the marks off, as it does at the
+  usual size of 16.
+- **What it did:** the two labels are printed on top of each other, so neither can be read. The click
+  opened "Choose a pool", and the marks stayed on. The switch itself still works, and nothing is lost.
+  They overlap at 1920 by 1080, 1280 by 720 and 640 by 360 too. At "Large" (20), they only just meet.
+- **In a small window:** at 640 by 360, the same setting also cuts off the third stone's name and Redo,
+  and puts the eight tides behind the footer, so they have to be scrolled to. README.md says that
+  they're in sight together, and names no size of text.
+
+### For the owner to decide
+
+1. **The letter keys do nothing on a keyboard that isn't Latin.** With a Russian or Greek layout, the U
+   key doesn't undo, since it types another letter. On a French or Czech one, the 2 key doesn't pick a
+   stone without Shift. The page is in English and the buttons still work, so it isn't counted as a
+   bug. README.md doesn't mention it.
