@@ -12,18 +12,15 @@ import threading
 import time
 
 
-class Tab:
+class Browser:
     def __init__(self, process):
         self.process = process
         self.unread = b""
         self.last_id = 0
-        self.session = {}
-        target = self.send("Target.createTarget", url="about:blank")
-        self.session = self.send("Target.attachToTarget", flatten=True, **target)
 
-    def send(self, method, **params):
+    def send(self, method, params, **session):
         self.last_id += 1
-        request = {"id": self.last_id, "method": method, "params": params, **self.session}
+        request = {"id": self.last_id, "method": method, "params": params, **session}
         self.process.stdin.write(json.dumps(request).encode() + b"\0")
         self.process.stdin.flush()
         while (reply := self.receive()).get("id") != self.last_id:
@@ -40,6 +37,16 @@ class Tab:
         message, self.unread = self.unread.split(b"\0", 1)
         return json.loads(message)
 
+
+class Tab:
+    def __init__(self, browser):
+        self.browser = browser
+        target = browser.send("Target.createTarget", {"url": "about:blank"})
+        self.session = browser.send("Target.attachToTarget", {"flatten": True, **target})
+
+    def send(self, method, **params):
+        return self.browser.send(method, params, **self.session)
+
     def evaluate(self, expression):
         reply = self.send(
             "Runtime.evaluate", expression=expression, returnByValue=True, awaitPromise=True
@@ -50,12 +57,30 @@ class Tab:
     def visit(self, address):
         self.send("Page.enable")
         self.send("Page.navigate", url=address)
-        while self.receive().get("method") != "Page.loadEventFired":
+        while self.browser.receive().get("method") != "Page.loadEventFired":
             pass
 
     def wait_for_frames(self):
         for _ in range(3):
             self.evaluate("new Promise(requestAnimationFrame)")
+
+    def open_pool(self, page=""):
+        self.visit(site_address() + page)
+        assert becomes_true(lambda: self.evaluate("'pool' in window")), "the page didn't start"
+        self.wait_for_frames()
+
+    def store(self, **texts):
+        """Leaves just these in the site's storage, for the page that's opened next."""
+        self.visit(site_address() + "icon.svg")
+        self.evaluate(f"localStorage.clear(); void Object.assign(localStorage, {json.dumps(texts)})")
+
+    def press(self, key, **details):
+        self.send("Input.dispatchKeyEvent", type="keyDown", key=key, **details)
+        self.wait_for_frames()
+
+    def text(self, selector):
+        matches = f"[...document.querySelectorAll({json.dumps(selector)})]"
+        return self.evaluate(f"{matches}.map(it => it.textContent).join(' | ')")
 
 
 def becomes_true(condition, seconds=20):
@@ -95,6 +120,6 @@ def blank_tab():
         ]
         with subprocess.Popen(command, stdin=subprocess.PIPE, stdout=subprocess.PIPE) as process:
             try:
-                yield Tab(process)
+                yield Tab(Browser(process))
             finally:
                 process.terminate()

@@ -1,0 +1,72 @@
+#!/usr/bin/env -S python3 -B
+"""This page beside a real one from before the Triplets, which it builds from git's history.
+
+Run it from the project's top. The gate doesn't, since a checkout may have no history.
+"""
+import os
+import shutil
+import subprocess
+import sys
+import tempfile
+import unittest
+
+sys.path.append("test")
+from chromium import Tab, becomes_true, blank_tab
+from games import cradle_106
+
+BEFORE_THE_TRIPLETS = "d1f157e"
+
+
+def setUpModule():
+    older = unittest.enterModuleContext(tempfile.TemporaryDirectory())
+    subprocess.run(f"git archive {BEFORE_THE_TRIPLETS} | tar -x -C {older}", shell=True, check=True)
+    for project in [older, "."]:
+        subprocess.run(["stet", "build", "--dev"], cwd=project, check=True, capture_output=True)
+
+    # Only pages of one site share their storage.
+    site = os.environ["SITE"] = f"{older}/site/tmp/site"
+    os.rename(f"{site}/index.html", f"{site}/older.html")
+    shutil.copytree("site/tmp/site", site, dirs_exist_ok=True)
+
+
+def press(tab, *keys):
+    tab.send("Page.bringToFront")
+    for key in keys:
+        tab.press(key, modifiers=8 if key == "U" else 0)
+
+
+class OlderPage(unittest.TestCase):
+    def setUp(self):
+        self.newer = self.enterContext(blank_tab())
+        self.newer.store(game=cradle_106(9, waiting=15))
+        self.newer.open_pool()
+        self.older = Tab(self.newer.browser)
+        self.older.open_pool("older.html")
+        press(self.newer, "U")
+
+    def reloaded(self, selector):
+        press(self.newer)
+        self.newer.open_pool()
+        return self.newer.text(selector)
+
+    def undo_and_redo_in_the_older_page(self):
+        becomes_true(lambda: self.older.text("#tide") == "0 of 24", seconds=2)
+        for key in ["u", "U"]:
+            press(self.older, key)
+            self.assertEqual(self.older.text("#score, #tide"), "0 | 0 of 24")
+
+    def test_its_undo_and_redo_leave_a_game_of_nine_shapes_and_the_best_score_alone(self):
+        self.undo_and_redo_in_the_older_page()
+        self.assertEqual(
+            self.reloaded("#score, #tide, .stones button, .cover").replace(" of the patches", ""),
+            "32 | 10 of 24 | Knuckle | Neck | Slab | 15 | 19 | 31",
+        )
+        press(self.newer, *"U" * 14)
+        self.undo_and_redo_in_the_older_page()
+        self.assertEqual(
+            self.reloaded("#shore, #score, .cover").replace(" of the patches", ""),
+            "The Cradle · best 106 | 106 | 46 | 62 | 33",
+        )
+
+
+unittest.main()
