@@ -1,9 +1,9 @@
 // Sharing the browser with a page from before the Triplets. slow/older_page.py tries a real one.
 import json { Json }
-import test_tabs { BrowserTab }
-import ./player { open_pool, play, text_of }
-import ./rules/game { Move }
-import ./rules/samples { cradle_106, first_moves }
+import test_tabs { BrowserTab, css }
+import ./player { open_pool, play, saved_record, text_of }
+import ./rules/game { Move, Record }
+import ./rules/samples { cradle_106, cradle_79, first_moves, taken_back_to }
 import ./rules/shore { Shore }
 
 with test_tabs
@@ -36,4 +36,41 @@ test "Undo and Redo in an older page leave a game of nine shapes as it was" {
   undo_and_redo_in_older_page(tab)
   expect text_of(tab, "#shore, #score") == "The Cradle · best 106 | 106"
   expect text_of(tab, ".cover").replace(" of the patches", "") == "46 | 62 | 33"
+}
+
+type Change = lay | undo | redo | try_again | new_pool
+
+fn make(tab: BrowserTab, change: Change) {
+  match change {
+    :lay => for key in ["h", "enter"] { tab.press(key) }
+    :undo => tab.click("Undo")
+    :redo => tab.click("Redo")
+    :try_again => tab.click("Try again")
+    :new_pool => for target in ["New pool", css(".shores b", text: "The Chase")] {
+      tab.click(target)
+    }
+  }
+}
+
+test "however a game is saved, an older page gets that very game, or none if it has nine shapes" {
+  set_time_limit(120s)
+  whole = each(cradle_79, cradle_106)
+  change = Change.all[each(0..Change.all.size)]
+  before = if change == :try_again { whole } else { taken_back_to(whole, 2) }
+  tab = open_pool(record: before)
+  make(tab, change)
+  saved = saved_record(tab)
+  expect saved != before
+  expect change == :new_pool
+    or (saved.shore, saved.deal, saved.seed) == (whole.shore, whole.deal, whole.seed)
+
+  seen = read_by_older_page(tab).map(it => Record {
+    shore: it.shore,
+    seed: it.seed,
+    moves: it.moves,
+    waiting: it.waiting,
+    deal: :eight_shapes,
+  })
+
+  expect seen == if saved.deal == :eight_shapes { some(saved) } else { none }
 }
