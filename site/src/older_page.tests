@@ -2,7 +2,7 @@
 import json { Json }
 import test_tabs { BrowserTab, css }
 import ./player { open_pool, play, saved_record, text_of }
-import ./rules/game { Move, Record }
+import ./rules/game { Move }
 import ./rules/samples { cradle_106, cradle_79, first_moves, taken_back_to }
 import ./rules/shore { Shore }
 
@@ -16,12 +16,14 @@ data OlderRecord is Json {
   waiting: List<Move> = [],
 }
 
-fn read_by_older_page(tab: BrowserTab) -> OlderRecord? {
-  json.try_decode<OlderRecord>(try tab.stored(:local, "game"))
+// A save that it can't read is no protection, since it then goes on with the game that it had.
+fn read_by_older_page(tab: BrowserTab) -> OlderRecord {
+  json.decode<OlderRecord>(tab.stored(:local, "game") else panic("no game has been saved"))
 }
 
 fn undo_and_redo_in_older_page(tab: BrowserTab) {
-  if read_by_older_page(tab) is some(record) { tab.store(:local, "game", json.encode(record)) }
+  record = read_by_older_page(tab)
+  if not record.moves.is_empty() { tab.store(:local, "game", json.encode(record)) }
 }
 
 test "Undo and Redo in an older page leave a game of nine shapes as it was" {
@@ -52,7 +54,7 @@ fn make(tab: BrowserTab, change: Change) {
   }
 }
 
-test "however a game is saved, an older page gets that very game, or none if it has nine shapes" {
+test "however a game is saved, an older page finds its moves only if it has eight shapes" {
   set_time_limit(120s)
   whole = each(cradle_79, cradle_106)
   change = Change.all[each(0..Change.all.size)]
@@ -64,13 +66,11 @@ test "however a game is saved, an older page gets that very game, or none if it 
   expect change == :new_pool
     or (saved.shore, saved.deal, saved.seed) == (whole.shore, whole.deal, whole.seed)
 
-  seen = read_by_older_page(tab).map(it => Record {
-    shore: it.shore,
-    seed: it.seed,
-    moves: it.moves,
-    waiting: it.waiting,
-    deal: :eight_shapes,
-  })
-
-  expect seen == if saved.deal == :eight_shapes { some(saved) } else { none }
+  seen = read_by_older_page(tab)
+  if saved.deal == :eight_shapes {
+    expect (seen.shore, seen.seed) == (saved.shore, saved.seed)
+    expect seen.moves == saved.moves and seen.waiting == saved.waiting
+  } else {
+    expect seen.moves.is_empty() and seen.waiting.is_empty()
+  }
 }
