@@ -68,5 +68,12 @@ class OlderPage(unittest.TestCase):
             "The Cradle · best 106 | 106 | 46 | 62 | 33",
         )
 
+    def test_a_stone_that_is_laid_there_replaces_the_game(self):
+        self.undo_and_redo_in_the_older_page()
+        press(self.older, "h", "Enter")
+        shown = self.older.text("#score, #tide, .stones button")
+        self.assertIn("| 1 of 24 |", shown)
+        self.assertEqual(self.reloaded("#score, #tide, .stones button"), shown)
+
 
 unittest.main()

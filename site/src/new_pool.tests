@@ -60,7 +60,8 @@ test "a win gets no warning until it's undone, and a new pool has no moves waiti
 
 test "today's stones come from the date, and others don't" {
   // The page's clock starts on 1 March 2027, which is day 20878.
-  todays = `{"shore":"chase","seed":20878,"moves":[],"waiting":[],"deal":"nine_shapes"}`
+  todays = `{"shore":"chase","seed":20878,"moves":[],"waiting":[],"deal":"nine_shapes",`
+    + `"hidden":{"moves":[],"waiting":[]}}`
   tab = open_pool()
   tab.click("New pool")
   choose(tab, "The Chase")

@@ -1,8 +1,8 @@
 // Sharing the browser with a page from before the Triplets. slow/older_page.py tries a real one.
 import json { Json }
 import test_tabs { BrowserTab, css }
-import ./player { open_pool, play, saved_record, text_of }
-import ./rules/game { Move }
+import ./player { open_pool, open_with_saved, play, saved_record, text_of }
+import ./rules/game { Move, Record }
 import ./rules/samples { cradle_106, cradle_79, first_moves, taken_back_to }
 import ./rules/shore { Shore }
 
@@ -38,6 +38,32 @@ test "Undo and Redo in an older page leave a game of nine shapes as it was" {
   undo_and_redo_in_older_page(tab)
   expect text_of(tab, "#shore, #score") == "The Cradle · best 106 | 106"
   expect text_of(tab, ".cover").replace(" of the patches", "") == "46 | 62 | 33"
+}
+
+test "a stone that's laid in an older page puts that page's game in place of this one" {
+  set_time_limit(120s)
+  tab = open_pool(record: first_moves(cradle_106, 9))
+  play(tab, cradle_106.moves[9..10])
+  laid = OlderRecord { shore: :cradle, seed: 20878, moves: cradle_106.moves[..1] }
+  tab.store(:local, "game", json.encode(laid))
+  expect text_of(tab, "#tide") == "1 of 24"
+  play(tab, cradle_106.moves[1..2])
+  expect saved_record(tab) == Record { ..first_moves(cradle_106, 2), deal: :eight_shapes }
+}
+
+test "what an earlier page saved opens as it was, and stays so through Undo, Redo and a reload" {
+  set_time_limit(120s)
+  (deal, shown) =
+    each((`,"deal":"nine_shapes"`, "32 | Knuckle | Neck | Slab"), ("", "42 | Slab | Neck | Slab"))
+  moves = json.encode(cradle_106.moves[..10])
+  tab = open_with_saved(`{"shore":"cradle","seed":20878,"waiting":[],"moves":` + "{moves}{deal}}")
+  tab.store(:local, "best", `[["cradle",150],["islands",120],["chase",70]]`)
+  expect text_of(tab, "#score, .stones button") == shown
+  for button in ["Undo", "Redo"] { tab.click(button) }
+  tab.reload()
+  expect text_of(tab, "#score, .stones button") == shown
+  tab.click("New pool")
+  expect text_of(tab, ".best") == "Your best: 150 | Your best: 120 | Your best: 70"
 }
 
 type Change = lay | undo | redo | try_again | new_pool

@@ -5,6 +5,7 @@ import ./art/layout { patch_middle, scale_to_fit, site_middle }
 import ./art/point { Point }
 import ./rules/game { Move, Record }
 import ./rules/hex { Hex }
+import ./rules/save { read_save }
 import ./rules/stone { places_under }
 
 pub fn open_pool(
@@ -24,7 +25,8 @@ pub fn open_with_saved(text: Str?, has_touch_screen: Bool = false) -> BrowserTab
 }
 
 pub fn saved_record(tab: BrowserTab) -> Record {
-  json.decode<Record>(tab.stored(:local, "game") else panic("no game has been saved"))
+  text = tab.stored(:local, "game") else panic("no game has been saved")
+  read_save(text) else panic("the save can't be read")
 }
 
 pub fn pixel_of(tab: BrowserTab, point: Point) -> Point {

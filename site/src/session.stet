@@ -8,13 +8,21 @@ import ./rules/hex { Hex }
 import ./rules/hint { suggest }
 import ./rules/history
 import ./rules/rewards { keep_best }
+import ./rules/save { read_save, write_save }
 import ./rules/shore { Shore }
 import ./rules/stone { Turns }
 
 var first_record = Record.for_new_game(:cradle, todays_seed())
 
 // Only the moves are saved. The game is played again from them, so it always keeps the rules.
-live saved = storage.slot("game", @first_record, on.outside_change: put_down())
+live saved = storage.slot(
+  "game",
+  @first_record,
+  from_text: read_save,
+  to_text: write_save,
+  on.outside_change: put_down(),
+)
+
 pub live record = @saved.value
 pub live game = @record.replay()
 pub live can_redo = history.next_move(@record) is not none

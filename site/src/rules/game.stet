@@ -130,8 +130,6 @@ pub data Record {
   seed: Int,
   moves: List<Move> = [],
   waiting: List<Move> = [],
-
-  // A save that names no deal is from before there were Triplets.
   deal: Deal = :eight_shapes,
 }
 

@@ -77,6 +77,7 @@ fn undo_and_redo(edit record: Record) {
 // Any move but a redone one drops those that are waiting.
 pub fn with_new_move(record: Record, move: Move) -> Record {
   claim result.waiting.is_empty() and next_move(result) is none
+  claim result.shore == record.shore and result.deal == record.deal and result.seed == record.seed
   claim if is_sound(record) { result.moves == record.moves + [move] }
 
   Record { ..record, moves: record.moves[..record.replay().tides()] + [move], waiting: [] }

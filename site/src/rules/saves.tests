@@ -5,24 +5,41 @@ import ./game { Game, Record }
 import ./samples {
   chase_39, cradle_106, cradle_79, first_moves, islands_0, islands_40, taken_back_to,
 }
+import ./save { read_save }
 import ./species { Species }
 
 fn covers(game: Game) -> List<Int> { Species.all.map(species => game.pool.cover(species)) }
 
 test "a save's text is read as the same pool, seed and moves" {
   cradle = `{"shore":"cradle","seed":20879,"moves":[{"slot":0,"turns":3,"site":{"q":1,"r":1}}]}`
-  expect json.decode<Record>(cradle) == first_moves(cradle_79, 1)
+  expect read_save(cradle) == first_moves(cradle_79, 1)
   islands = `{"shore":"islands","seed":20878,"moves":[{"slot":2,"turns":1,"site":{"q":-2,"r":2}}]}`
-  expect json.decode<Record>(islands) == first_moves(islands_40, 1)
+  expect read_save(islands) == first_moves(islands_40, 1)
   chase = `{"shore":"chase","seed":987654321,"moves":[{"slot":0,"turns":2,"site":{"q":1,"r":-2}}]}`
-  expect json.decode<Record>(chase) == first_moves(chase_39, 1)
+  expect read_save(chase) == first_moves(chase_39, 1)
 }
 
 test "a save's waiting moves are read in the order in which they'd be redone" {
   first = `{"slot":0,"turns":3,"site":{"q":1,"r":1}}`
   second = `{"slot":2,"turns":2,"site":{"q":2,"r":0}}`
   text = `{"shore":"cradle","seed":20879,"moves":[],"waiting":[` + "{first},{second}]}"
-  expect json.decode<Record>(text) == taken_back_to(first_moves(cradle_79, 2), 0)
+  expect read_save(text) == taken_back_to(first_moves(cradle_79, 2), 0)
+}
+
+test "a save's hidden moves are read as those that are played and those that are waiting" {
+  first = `{"slot":0,"turns":1,"site":{"q":1,"r":1}}`
+  second = `{"slot":0,"turns":0,"site":{"q":-1,"r":1}}`
+  text = `{"shore":"cradle","seed":20878,"moves":[],"waiting":[],"deal":"nine_shapes",`
+    + `"hidden":{"moves":[`
+    + first
+    + `],"waiting":[`
+    + second
+    + "]}}"
+  expect read_save(text) == taken_back_to(first_moves(cradle_106, 2), 1)
+}
+
+test "any game that was saved as a plain record, as they all once were, is read" (record: Record) {
+  expect read_save(json.encode(record)) == record
 }
 
 test "a game that was saved in the Cradle still plays out the same" {
@@ -53,7 +70,7 @@ test "a game that was won without a shrimp still is" {
 
 // The names of a save's stones, as its waiting moves bring them into the hand.
 fn rounds_dealt(text: Str, round_size: Size) -> List<Text> {
-  record = json.decode<Record>(text)
+  record = read_save(text) else panic("the save can't be read")
   var game = record.replay()
   var dealt = game.hand.map(shape => shape.label)
   for move in record.waiting {
