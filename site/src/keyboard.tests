@@ -3,7 +3,7 @@ import test_tabs { BrowserTab, css }
 import ./player { aim_at, look_at_stone, open_pool, saved_record, tap_site, text_of }
 import ./rules/game { Game, Move }
 import ./rules/hint { suggest }
-import ./rules/samples { cradle_79, first_moves, losing, taken_back_to }
+import ./rules/samples { cradle_79, first_moves, losing, ringed_hole, taken_back_to }
 import ./rules/shore { Shore }
 
 with test_tabs
@@ -66,19 +66,35 @@ test "a hint lays the suggested stone, turned as suggested" {
   expect saved_record(tab).moves == record.moves + [hinted]
 }
 
-fn reachable(open: [Hex], start: Hex) -> Set<Hex> {
-  var seen = Set<Hex>(), waiting: List<Hex> = [start]
-  while waiting.pop() is some(from) {
+// The keys that lead to each site that the arrows can reach.
+fn routes(open: [Hex], start: Hex) -> Map<Hex, List<Text>> {
+  var found = Map<Hex, List<Text>>(), waiting: List<(Hex, List<Text>)> = [(start, [])]
+  while waiting.pop() is some((from, keys)) {
     for command in commands {
       if command.id is :aim(direction)
           and next_site(open, from, direction) is some(site)
-          and seen.add(site) {
-        waiting.push(site)
+          and not found.has(site) {
+        found[site] = keys + [command.keys]
+        waiting.push((site, found[site]))
       }
     }
   }
 
-  seen
+  found
+}
+
+fn reachable(open: [Hex], start: Hex) -> Set<Hex> { Set.of(routes(open, start).keys()) }
+
+test "the arrow keys reach a hole with stones all round it, and every site from every other" {
+  open = open_sites(ringed_hole.replay().pool)
+  last_laid = Hex(-3, 1)
+  expect open.size == 16
+  for start in open + [last_laid] { expect reachable(open, start) == Set.of(open) }
+  tab = open_pool(record: ringed_hole)
+  expect text_of(tab, "#score, #tide") == "36 | 15 of 24"
+  for key in routes(open, last_laid)[Hex(1, -1)] + ["enter"] { tab.press(key) }
+  expect text_of(tab, ".scoreboard dd") == "40 | 4 | 16 of 24"
+  expect text_of(tab, ".cover").replace(" of the patches", "") == "17 | 44 | 17"
 }
 
 test "the arrow keys can reach every open site" {

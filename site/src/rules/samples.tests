@@ -50,13 +50,15 @@ pub const cradle_79 = record_of(:cradle, 20879, [
   (1, 1, 3, -2), (0, 3, -1, -2), (1, 1, 3, 0), (1, 5, -2, 0), (0, 1, -3, 0), (0, 2, 0, 2),
 ])
 
-// These two alone are dealt nine shapes. Each begins with the Triplets in its first slot.
+// These three alone are dealt nine shapes. Each begins with the Triplets in its first slot.
 pub const cradle_106 = Record { ..record_of(:cradle, 20878, moves_to_106), deal: :nine_shapes }
 
 pub const three_triplets = Record {
   ..record_of(:cradle, 20885, moves_to_three_triplets),
   deal: :nine_shapes,
 }
+
+pub const ringed_hole = Record { ..record_of(:cradle, 20878, moves_to_a_hole), deal: :nine_shapes }
 
 const moves_to_106 = [
   (0, 1, 1, 1), (0, 0, -1, 1), (0, 2, 1, -1), (0, 4, 0, 2), (0, 0, 0, -1), (0, 3, -1, 0),
@@ -70,6 +72,13 @@ const moves_to_three_triplets = [
   (1, 0, 1, 1), (1, 0, -1, 1), (1, 0, 1, -1), (1, 2, 0, 2), (1, 2, 2, -1), (1, 4, 2, 0),
   (1, 0, -1, 0), (2, 0, 1, -2), (2, 0, 2, -2), (2, 0, 3, -2), (2, 0, 0, -1), (2, 5, 0, -2),
   (2, 0, 1, -3), (2, 0, 0, -3), (2, 1, -1, 2), (2, 0, 2, -3), (2, 0, 3, -3), (2, 0, -1, -2),
+]
+
+// These leave the site at (1, -1) empty, with stones all round it.
+const moves_to_a_hole = [
+  (0, 0, 2, -1), (0, 0, 3, -1), (0, 1, -1, 1), (1, 0, 0, -1), (0, 3, -1, 2), (0, 0, 2, -2),
+  (0, 0, 3, 0), (0, 0, 2, -3), (0, 0, -1, 0), (0, 0, 2, 1), (0, 0, -2, 0), (0, 0, -2, -1),
+  (0, 0, 1, -2), (1, 5, -1, -1), (0, 0, -3, 1),
 ]
 
 // The Ledge that's now in the hand would doom sea mat at one site.
