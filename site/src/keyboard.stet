@@ -1,7 +1,6 @@
 // Playing by the keyboard.
 import widgets/shortcuts { Command }
-import ./art/layout { site_middle }
-import ./art/point { Point }
+import ./rules/aim { Arrow, next_site }
 import ./rules/basin { open_sites }
 import ./rules/game { Slot }
 import ./rules/hex { Hex }
@@ -11,7 +10,7 @@ import ./site_marks
 pub type Deed =
   | pick(Slot)
   | turn(Int)
-  | aim(Point)
+  | aim(Arrow)
   | step_ahead(Int)
   | let_go
   | undo
@@ -29,10 +28,10 @@ pub const commands: List<Command<Deed>> = [
   Command { id: :redo, label: "Redo", keys: "shift+u" },
   Command { id: :hint, label: "Hint", keys: "h" },
   Command { id: :toggle_marks, label: "Marks off or on", keys: "m" },
-  Command { id: :aim(Point(-1.0, 0.0)), label: "Aim left", keys: "left" },
-  Command { id: :aim(Point(1.0, 0.0)), label: "Aim right", keys: "right" },
-  Command { id: :aim(Point(0.0, -1.0)), label: "Aim up", keys: "up" },
-  Command { id: :aim(Point(0.0, 1.0)), label: "Aim down", keys: "down" },
+  Command { id: :aim(:left), label: "Aim left", keys: "left" },
+  Command { id: :aim(:right), label: "Aim right", keys: "right" },
+  Command { id: :aim(:up), label: "Aim up", keys: "up" },
+  Command { id: :aim(:down), label: "Aim down", keys: "down" },
   Command { id: :step_ahead(1), label: "Look a tide ahead", keys: "f" },
   Command { id: :step_ahead(-1), label: "Look a tide back", keys: "shift+f" },
   Command { id: :let_go, label: "Stop aiming, and return to now", keys: "escape" },
@@ -45,7 +44,7 @@ pub fn handle(event: KeyEvent) {
   match deed {
     :pick(slot) => session.pick(slot)
     :turn(sixths) => session.turn(sixths)
-    :aim(direction) => aim(direction)
+    :aim(arrow) => aim(arrow)
     :step_ahead(_) if session.game.is_over() => return
     :step_ahead(step) => session.step_ahead(step)
     :let_go => session.let_go()
@@ -59,16 +58,7 @@ pub fn handle(event: KeyEvent) {
   Window.focus("pool")
 }
 
-fn aim(direction: Point) {
+fn aim(arrow: Arrow) {
   from = session.planned_move?.site else session.game.last_laid?.0 else Hex {}
-  if next_site(open_sites(session.game.pool), from, direction) is some(site) { session.hold(site) }
-}
-
-// The nearest open site that lies that way, favoring those that are straight ahead.
-fn next_site(open: [Hex], from: Hex, direction: Point) -> Hex? {
-  ahead = open.filter(site => (site_middle(site) - site_middle(from)).dot(direction) > 1.0)
-  ahead.min_by(site => {
-    step = site_middle(site) - site_middle(from)
-    3.0 * step.length() - 2.0 * step.dot(direction)
-  })
+  if next_site(open_sites(session.game.pool), from, arrow) is some(site) { session.hold(site) }
 }

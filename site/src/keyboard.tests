@@ -71,8 +71,8 @@ fn routes(open: [Hex], start: Hex) -> Map<Hex, List<Text>> {
   var found = Map<Hex, List<Text>>(), waiting: List<(Hex, List<Text>)> = [(start, [])]
   while waiting.pop() is some((from, keys)) {
     for command in commands {
-      if command.id is :aim(direction)
-          and next_site(open, from, direction) is some(site)
+      if command.id is :aim(arrow)
+          and next_site(open, from, arrow) is some(site)
           and not found.has(site) {
         found[site] = keys + [command.keys]
         waiting.push((site, found[site]))
