@@ -1,5 +1,4 @@
 // Where the arrow keys take the aim.
-import ../art/layout { site_middle }
 import ./hex { Hex }
 
 pub type Arrow = left | right | up | down
@@ -18,7 +17,8 @@ table lies_toward(arrow: Arrow, step: (i128, i128)) -> Bool {
   :down  | _ => step.1 > 0
 }
 
-// The nearest open site that lies that way, favoring those that are straight ahead.
+// Of the open sites that lie that way, it takes the nearest one in the nearest row. So Up and Down
+// skip no row, and Left and Right skip no site in a row.
 pub fn next_site(open: [Hex], from: Hex, arrow: Arrow) -> Hex? {
   claim if result is some(site) {
     open.has(site) and lies_toward(arrow, step_to(site, from))
@@ -28,9 +28,8 @@ pub fn next_site(open: [Hex], from: Hex, arrow: Arrow) -> Hex? {
 
   ahead = open.filter(site => lies_toward(arrow, step_to(site, from)))
   ahead.min_by(site => {
-    step = site_middle(site) - site_middle(from)
-    onward = if arrow is :left | :right { step.x.abs() } else { step.y.abs() }
-    3.0 * step.length() - 2.0 * onward
+    (across, rows) = step_to(site, from)
+    (rows.abs(), across.abs())
   })
 }
 
