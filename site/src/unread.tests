@@ -1,14 +1,17 @@
 // What the page says when it can't read what was saved.
 import json
 import test_tabs { BoundingBox, BrowserTab, css, open_blank_tab, role }
-import ./player { click_site, text_of }
+import ./art/layout { site_middle }
+import ./player { click_site, pixel_of, text_of }
 import ./rules/hex { Hex }
-import ./rules/samples { cradle_106, first_moves }
+import ./rules/samples { cradle_106, first_moves, losing, taken_back_to }
+import ./rules/save { write_save }
 
 with test_tabs
 
 const of_the_game = "Your saved game couldn't be read."
 const of_the_bests = "Your best scores couldn't be read."
+const of_both = "Your saved game and best scores couldn't be read."
 
 const good_bests = `[["cradle",150]]`
 const damaged_bests = `[["cradle",150],["islands",120],["chase","x"]]`
@@ -46,4 +49,70 @@ test "a game that's cut short is told of in sight, until a stone is laid" {
 test "one damaged best score is told of, and the game isn't blamed" {
   tab = open_with(json.encode(first_moves(cradle_106, 23)), damaged_bests)
   expect text_of(tab, "#score, #tide") == "100 | 23 of 24" and messages(tab) == of_the_bests
+}
+
+table message_for(is_game_damaged: Bool, are_bests_damaged: Bool) -> Str {
+  false | false => ""
+  true  | false => of_the_game
+  false | true  => of_the_bests
+  true  | true  => of_both
+}
+
+test "whatever is saved, the page names just what it couldn't read" {
+  set_time_limit(240s)
+  nine = write_save(first_moves(cradle_106, 2))
+  sound_games: List<Text?> = [
+    none,
+    nine,
+    json.encode(first_moves(cradle_106, 2)),
+    json.encode(losing(2)),
+  ]
+  damaged_games: List<Text?> = ["", "null", cut_short(nine), nine.replace(`"slot":0`, `"slot":3`)]
+  sound_bests: List<Text?> = [none, "[]", good_bests]
+  unsound_bests: List<Text?> = [damaged_bests, cut_short(damaged_bests), `[["lagoon",9]]`]
+  (is_game_damaged, are_bests_damaged) = (each(false, true), each(false, true))
+  bests = if are_bests_damaged { unsound_bests } else { sound_bests }
+  for i, game in if is_game_damaged { damaged_games } else { sound_games } {
+    tab = open_with(game, bests[i % bests.size])
+    expect messages(tab) == message_for(is_game_damaged, are_bests_damaged)
+    tab.close()
+  }
+}
+
+test "the message stays until a stone is laid or a pool is chosen, even with no room to save" {
+  set_time_limit(120s)
+  tab = open_with("nonsense", damaged_bests)
+  tab.set_storage_full(each(false, true))
+  for key in ["2", "r", "f", "m", "u", "shift+u", "left"] { tab.press(key) }
+  for button in ["New pool", "Cancel"] { tab.click(button) }
+  expect messages(tab) == of_both
+  if each(true, false) {
+    tab.click("Lay stone")
+  } else {
+    tab.click("New pool")
+    tab.click(css(".shores b", text: "The Chase"))
+  }
+
+  expect not tab.has_text(css("body"), "couldn't be read")
+}
+
+test "a stone that Redo lays ends the message too, and Undo doesn't bring it back" {
+  tab = open_with(json.encode(taken_back_to(cradle_106, 2)), damaged_bests)
+  tab.click("Undo")
+  expect messages(tab) == of_the_bests
+  for button in ["Redo", "Undo"] {
+    tab.click(button)
+    expect messages(tab) == ""
+  }
+}
+
+test "the message hides neither the alarm nor the middle of any site, and shows at an ending too" {
+  set_time_limit(120s)
+  size = each((1366, 768), (640, 360), (360, 640))
+  tab = open_with(json.encode(losing(7)), damaged_bests, size: size)
+  expect messages(tab) == of_the_bests
+  (message, alarm) = (tab.bounding_box(role(:alert)), tab.bounding_box(css(".alarm")))
+  top_row = tab.bounding_box(css("#pool")).y + pixel_of(tab, site_middle(Hex(0, -3))).y
+  expect message.y + message.height <= alarm.y and alarm.y + alarm.height < top_row
+  expect messages(open_with(json.encode(losing(10)), damaged_bests, size: size)) == of_the_bests
 }
