@@ -12,7 +12,7 @@ import ./rules/game { last_tide }
 import ./rules/stone { Shape, Stone }
 import ./rules/tide { crevice_tides, neck_tides }
 import ./session
-import ./wording { warning_for }
+import ./wording { unread_message, warning_for }
 
 const first_tips: List<Text> = [
   "Keep all three crusts alive for {last_tide} tides. Lay a stone on any + to bring the first.",
@@ -20,13 +20,19 @@ const first_tips: List<Text> = [
   "A survivor in a crevice can start a new spiral, and spirals bring shrimp.",
 ]
 
-// The outlook has the same warning, but on a phone that can be out of sight.
 pub view Coach() {
-  if session.forecast.raises_alarm() and warning_for(session.forecast) is some(warning) {
-    <p class="coach alarm" aria-hidden="true">{warning}</p>
-  } else if first_tips.get(session.game.tides()) is some(tip) {
-    <p class="coach">{tip}</p>
-  }
+  live unread = unread_message(session.has_unread_game, session.has_unread_bests)
+
+  <div class="notices">
+    if @unread is some(message) { <p class="unread" role="alert">{message}</p> }
+
+    // The outlook has the same warning, but on a phone that can be out of sight.
+    if session.forecast.raises_alarm() and warning_for(session.forecast) is some(warning) {
+      <p class="coach alarm" aria-hidden="true">{warning}</p>
+    } else if @unread is none and first_tips.get(session.game.tides()) is some(tip) {
+      <p class="coach">{tip}</p>
+    }
+  </div>
 }
 
 pub view FieldGuide() {

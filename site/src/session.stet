@@ -29,6 +29,11 @@ pub live can_redo = history.next_move(@record) is not none
 
 live best_scores = storage.slot("best", Map<Shore, Int>())
 
+// The player is told what couldn't be read, until they lay a stone or choose a pool.
+var has_moved_on = false
+pub live has_unread_game = @saved.is_unreadable and not @has_moved_on
+pub live has_unread_bests = @best_scores.is_unreadable and not @has_moved_on
+
 pub var slot: Slot = 0
 pub var turns: [Turns; hand_size] = [0; hand_size]
 
@@ -131,6 +136,7 @@ pub fn redo() {
 }
 
 fn finish_move(move: Move) {
+  @has_moved_on = true
   @turns[move.slot] = 0
   let_go()
   if @game.is_won() { save_best(@record) }
@@ -139,6 +145,7 @@ fn finish_move(move: Move) {
 pub fn start(shore: Shore, uses_todays_stones: Bool) {
   seed = if uses_todays_stones { todays_seed() } else { Random.below(1_000_000_000) }
   @saved.set(Record.for_new_game(shore, seed))
+  @has_moved_on = true
   put_down()
 }
 

@@ -82,10 +82,10 @@ test "whatever is saved, the page names just what it couldn't read" {
 test "the message stays until a stone is laid or a pool is chosen, even with no room to save" {
   set_time_limit(120s)
   tab = open_with("nonsense", damaged_bests)
-  tab.set_storage_full(each(false, true))
   for key in ["2", "r", "f", "m", "u", "shift+u", "left"] { tab.press(key) }
   for button in ["New pool", "Cancel"] { tab.click(button) }
   expect messages(tab) == of_both
+  tab.set_storage_full(each(false, true))
   if each(true, false) {
     tab.click("Lay stone")
   } else {

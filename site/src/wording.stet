@@ -19,3 +19,10 @@ pub fn warning_for(forecast: Forecast) -> Text? {
   tides = forecast.shrimp_by_tide.size.with_noun("tide", "tides")
   "{names_of(forecast.doomed)} would die out in {tides}!"
 }
+
+pub table unread_message(is_game_unread: Bool, are_bests_unread: Bool) -> Str? {
+  true  | true  => "Your saved game and best scores couldn't be read."
+  true  | false => "Your saved game couldn't be read."
+  false | true  => "Your best scores couldn't be read."
+  false | false => none
+}
