@@ -39,8 +39,10 @@ pub const commands: List<Command<Deed>> = [
 
 var listener = shortcuts.Listener()
 
+pub fn deed_for(edit keys: shortcuts.Listener, event: KeyEvent) -> Deed? { keys.press(event, commands) }
+
 pub fn handle(event: KeyEvent) {
-  deed = @listener.press(event, commands) else return
+  deed = deed_for(edit @listener, event) else return
   match deed {
     :pick(slot) => session.pick(slot)
     :turn(sixths) => session.turn(sixths)
