@@ -37,5 +37,14 @@ class Keyboards(unittest.TestCase):
     def test_dvorak_undoes_with_the_key_in_the_place_of_f(self):
         self.assertEqual(self.after("KeyF", "u", read="#shown-tide, #tide"), "Showing now | 9 of 24")
 
+    def test_the_browser_is_kept_from_just_the_keys_that_the_page_takes(self):
+        self.tab.evaluate("addEventListener('keydown', event => window.last = event)")
+        for place, typed, modifiers, is_taken in [
+            ("KeyR", "к", 0, True), ("ArrowDown", "ArrowDown", 0, True), ("KeyQ", "й", 0, False),
+            ("KeyF", "а", CTRL, False), ("Digit2", "é", ALT, False), ("KeyH", "р", META, False),
+        ]:
+            self.after(place, typed, modifiers)
+            self.assertEqual(self.tab.evaluate("last.defaultPrevented"), is_taken, place)
+
 
 unittest.main()

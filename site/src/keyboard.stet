@@ -1,4 +1,5 @@
 // Playing by the keyboard.
+import unicode
 import widgets/shortcuts { Command }
 import ./rules/aim { Arrow, next_site }
 import ./rules/basin { open_sites }
@@ -39,7 +40,25 @@ pub const commands: List<Command<Deed>> = [
 
 var listener = shortcuts.Listener()
 
-pub fn deed_for(edit keys: shortcuts.Listener, event: KeyEvent) -> Deed? { keys.press(event, commands) }
+pub fn deed_for(edit keys: shortcuts.Listener, event: KeyEvent) -> Deed? {
+  keys.press(KeyEvent { ..event, key: key_by_place(event) else event.key }, commands)
+}
+
+// What a US keyboard has in this key's place, or none if the key goes by what it types.
+fn key_by_place(event: KeyEvent) -> Text? {
+  if event.code is "Digit1" | "Digit2" | "Digit3" and not event.shift {
+    return event.code.strip_prefix("Digit")
+  }
+
+  letter = try event.code.strip_prefix("Key")
+  match unicode.script(try event.key.chars.next()) {
+    :latin => none
+
+    // This is a sign. With Shift, some of another alphabet's keys type one, as in Arabic.
+    :common if not event.shift => none
+    else => letter.lower_ascii()
+  }
+}
 
 pub fn handle(event: KeyEvent) {
   deed = deed_for(edit @listener, event) else return
