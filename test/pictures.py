@@ -1,9 +1,9 @@
 #!/usr/bin/env -S python3 -B
 """What the canvas shows, where Stet's test tabs can't read it a pixel at a time."""
-import json
 import unittest
 
 from chromium import becomes_true, blank_tab, site_address
+from games import saved_game
 
 # This notes each text that's drawn, with its site and the size of its font on the screen.
 LIST_TEXTS = """
@@ -41,8 +41,7 @@ class Pictures(unittest.TestCase):
         self.tab = self.enterContext(blank_tab())
 
     def open_cradle(self, moves, **fields):
-        moves = [{"slot": slot, "turns": turns, "site": {"q": q, "r": r}} for slot, turns, q, r in moves]
-        game = json.dumps({"shore": "cradle", "seed": 1, "moves": moves, **fields})
+        game = saved_game(moves, **fields)
         source = f"localStorage.setItem('game', '{game}'); {LIST_TEXTS}"
         self.tab.send("Page.addScriptToEvaluateOnNewDocument", source=source)
         self.tab.visit(site_address())
