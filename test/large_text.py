@@ -10,7 +10,7 @@ from games import LOSING, THREE_TRIPLETS, cradle_106, saved_game
 
 LIST_FAULTS = pathlib.Path(__file__).with_name("layout_faults.js").read_text()
 
-# The smallest windows, a laptop's, and both sides of each size where the layout changes.
+# The smallest windows, a laptop's, and some near where the layout changes.
 WINDOWS = [
     (640, 360), (360, 640), (1366, 768), (1920, 1080), (639, 640), (640, 639), (800, 360), (801, 451),
     (801, 601), (801, 941), (800, 1000), (960, 360), (1200, 941),
@@ -57,6 +57,8 @@ class LargeText(unittest.TestCase):
                     self.tab.store(game=cradle_106(10))
                     self.tab.open_pool()
                     self.show(font_size, *window)
+                    root_size = self.tab.evaluate("getComputedStyle(document.documentElement).fontSize")
+                    self.assertEqual(root_size, f"{font_size}px")
                     self.click_word("footer label")
                     self.assertEqual(self.tab.text("dialog h2"), "")
                     self.assertEqual(self.tab.evaluate("localStorage.marks"), "false")
@@ -89,6 +91,12 @@ class LargeText(unittest.TestCase):
 
     def test_a_hand_of_three_triplets(self):
         self.expect_no_faults(saved_game(THREE_TRIPLETS, seed=20885, deal="nine_shapes"))
+
+    def test_the_alarm(self):
+        self.expect_no_faults(saved_game(LOSING[:8]))
+
+    def test_the_longest_message(self):
+        self.expect_no_faults("x", best="x")
 
     def test_the_alarm_and_a_save_that_cannot_be_read(self):
         self.expect_no_faults(saved_game(LOSING[:8]), keys=["ArrowUp", "f"], best="x")

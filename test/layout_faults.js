@@ -55,6 +55,18 @@
     }
   }
 
+  // The top and bottom rows of sites have their numbers on the canvas. art/layout.stet places them.
+  const canvas = pool.getBoundingClientRect(), scale = Math.min(canvas.width / 1050, canvas.height / 1080)
+  const numbers = [-369, 369].flatMap(down => [-213, -71, 71, 213].map(across => {
+    const x = canvas.x + canvas.width / 2 + across * scale, y = canvas.y + canvas.height / 2 + down * scale
+    return {left: x - 10, right: x + 10, top: y - 6, bottom: y + 6}
+  }))
+  for (const cover of root.querySelectorAll(".alarm:only-child, .unread, .ahead #shown-tide, .confirm")) {
+    if (numbers.some(number => overlap(number, cover.getBoundingClientRect()))) {
+      faults.push(`"${cover.textContent}" covers a site's number`)
+    }
+  }
+
   for (const {text, element, name} of labels) {
     const control = element.closest(controls)
     if (!control) continue

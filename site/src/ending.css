@@ -21,3 +21,8 @@ figcaption { margin-top: 4px; color: var(--muted-foreground); font-size: 0.8rem 
   .buttons { gap: 4px }
   .buttons button { min-height: 40px; padding-inline: 4px }
 }
+
+/* This width leaves out the ending's own padding. */
+@container (width < 14.5rem) {
+  .buttons { grid-template-columns: 1fr }
+}

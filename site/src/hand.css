@@ -23,9 +23,14 @@
   .stones canvas { width: 60px; height: 60px }
 }
 
-@media (max-width: 800px), (max-height: 600px) {
+@media (max-width: 50em), (max-height: 600px) {
   .hand, .stones, .tools { gap: 4px }
   .stones button { display: flex; align-items: center; padding: 0 2px 0 0; border-radius: 10px; font-size: 0.75rem }
-  .stones canvas { width: 48px; height: 48px; margin-inline: -2px }
+  .stones canvas { width: 48px; height: 48px; margin-inline: -4px }
   .tools button { min-height: 40px }
+}
+
+@container (width < 16.5rem) {
+  .stones button { display: grid; padding: 0 }
+  .tools { grid-auto-flow: row; grid-template-columns: 1fr 1fr }
 }

@@ -27,7 +27,7 @@ h3 { margin-bottom: 4px; color: var(--foam); font-size: 1rem }
   .guide canvas { width: 40px; height: 40px }
 }
 
-@media (max-width: 800px), (max-height: 600px) {
+@media (max-width: 50em), (max-height: 600px) {
   .notices { top: 4px }
   .notices p { padding: 4px 12px; font-size: 0.85rem }
 

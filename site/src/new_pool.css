@@ -6,16 +6,17 @@
 
 .shores button {
   display: flex;
+  flex-wrap: wrap;
   align-items: center;
-  gap: 14px;
+  gap: 0 14px;
   padding: 6px 12px;
   border: 2px solid transparent;
   border-radius: 14px;
   background: var(--inset);
-  scroll-margin-top: 130px;
+  scroll-margin-top: 8.125rem;
 }
 
 .shores button:hover { border-color: var(--foam) }
-.shores span { display: grid; gap: 2px }
+.shores span { display: grid; flex: 1 1 6rem; gap: 2px }
 canvas { flex: none; width: 92px; height: 92px }
 .best { color: var(--foam) }

@@ -7,7 +7,7 @@ small { color: var(--muted-foreground) }
 .bar { grid-column: 1 / -1; overflow: hidden; border-radius: 3px; background: var(--inset) }
 .bar span { display: block; height: 5px; background: currentColor }
 
-@media (max-width: 800px), (max-height: 600px) {
+@media (max-width: 50em), (max-height: 600px) {
   .rivals { margin-block: 8px }
 }
 

@@ -1,4 +1,5 @@
-.stage { position: relative; min-width: 0; min-height: 0 }
+/* The padding is room for large text, so that what's laid over the pool stays clear of its sites. */
+.stage { --room: max(0px, 3 * (1rem - 16px)); position: relative; min-width: 0; min-height: 0; padding-block: var(--room) }
 
 #pool {
   display: block;
@@ -13,10 +14,11 @@
 #shown-tide { bottom: 6px; left: 6px }
 .confirm { position: absolute; right: 6px; bottom: 6px }
 
-.ahead::before { content: ""; position: absolute; inset: 3px; box-shadow: inset 0 0 14px 2px var(--ahead); pointer-events: none }
+.ahead::before { content: ""; position: absolute; inset: calc(var(--room) + 3px) 3px; box-shadow: inset 0 0 14px 2px var(--ahead); pointer-events: none }
 
 .ahead #shown-tide {
   position: absolute;
+  max-width: calc(100% - 6rem - 16px); /* This leaves room for Lay stone. */
   margin: 0;
   padding: 8px 18px;
   border: 1px solid var(--ahead);
@@ -27,7 +29,7 @@
   pointer-events: none;
 }
 
-@media (max-width: 800px), (max-height: 600px) {
-  .ahead #shown-tide { padding: 2px 10px; font-size: 0.85rem }
+@media (max-width: 50em), (max-height: 600px) {
+  .ahead #shown-tide { padding: 4px 10px; font-size: 0.85rem; line-height: 1.1 }
   .confirm { bottom: 3px; min-height: 36px }
 }
