@@ -11,6 +11,9 @@ import tempfile
 import threading
 import time
 
+# The bits of a key's `modifiers`.
+ALT, CTRL, META, SHIFT = 1, 2, 4, 8
+
 
 class Browser:
     def __init__(self, process):
@@ -64,9 +67,12 @@ class Tab:
         for _ in range(3):
             self.evaluate("new Promise(requestAnimationFrame)")
 
+    def run_before_each_page(self, source):
+        self.send("Page.addScriptToEvaluateOnNewDocument", source=source)
+
     def open_pool(self, page=""):
         self.visit(site_address() + page)
-        assert becomes_true(lambda: self.evaluate("'pool' in window")), "the page didn't start"
+        assert becomes_true(lambda: self.has("#pool")), "the page didn't start"
         self.wait_for_frames()
 
     def store(self, **texts):
@@ -74,9 +80,13 @@ class Tab:
         self.visit(site_address() + "icon.svg")
         self.evaluate(f"localStorage.clear(); void Object.assign(localStorage, {json.dumps(texts)})")
 
-    def press(self, key, **details):
-        self.send("Input.dispatchKeyEvent", type="keyDown", key=key, **details)
-        self.wait_for_frames()
+    def press(self, *keys, **details):
+        for key in keys:
+            self.send("Input.dispatchKeyEvent", type="keyDown", key=key, **details)
+            self.wait_for_frames()
+
+    def has(self, selector):
+        return self.evaluate(f"document.querySelector({json.dumps(selector)}) != null")
 
     def text(self, selector):
         matches = f"[...document.querySelectorAll({json.dumps(selector)})]"

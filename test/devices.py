@@ -2,7 +2,7 @@
 """What real devices do, and Stet's test tabs can't."""
 import unittest
 
-from chromium import becomes_true, blank_tab, site_address
+from chromium import becomes_true, blank_tab
 
 # What a browser does to a canvas after its graphics are reset, as by a driver's crash.
 WIPE = """canvas => {
@@ -25,17 +25,6 @@ class Devices(unittest.TestCase):
     def setUp(self):
         self.tab = self.enterContext(blank_tab())
 
-    def open_pool(self):
-        self.tab.visit(site_address())
-        self.assertTrue(becomes_true(lambda: self.has("#pool")))
-        self.tab.wait_for_frames()
-
-    def has(self, selector):
-        return self.tab.evaluate(f"document.querySelector('{selector}') != null")
-
-    def tide(self):
-        return self.tab.evaluate("document.querySelector('#tide').textContent")
-
     def use_pen(self, *steps):
         """Takes each step over the open site that's west of the middle one."""
         box = self.tab.evaluate("document.querySelector('#pool').getBoundingClientRect().toJSON()")
@@ -47,11 +36,11 @@ class Devices(unittest.TestCase):
         self.tab.wait_for_frames()
 
     def expect_two_taps_to_lay(self, *tap):
-        self.open_pool()
+        self.tab.open_pool()
         self.use_pen(*tap)
-        self.assertEqual((self.tide(), self.has("#pool.aiming")), ("0 of 24", True))
+        self.assertEqual((self.tab.text("#tide"), self.tab.has("#pool.aiming")), ("0 of 24", True))
         self.use_pen(*tap)
-        self.assertEqual((self.tide(), self.has("#pool.aiming")), ("1 of 24", False))
+        self.assertEqual((self.tab.text("#tide"), self.tab.has("#pool.aiming")), ("1 of 24", False))
 
     def test_a_pen_aims_with_its_first_tap_and_lays_with_its_second(self):
         self.expect_two_taps_to_lay("mousePressed", "mouseReleased")
@@ -60,29 +49,29 @@ class Devices(unittest.TestCase):
         self.expect_two_taps_to_lay("mouseMoved", "mousePressed", "mouseReleased")
 
     def test_each_kind_of_bare_click_lays_the_stone_that_is_aimed(self):
-        self.open_pool()
+        self.tab.open_pool()
         kinds = ["Event", "MouseEvent", "PointerEvent"]
         clicks = ["click()"] + [f"dispatchEvent(new {it}('click', {{bubbles: true}}))" for it in kinds]
         for tides, click in enumerate(clicks):
             self.tab.evaluate(f"document.querySelector('#pool').{click}")
-            self.tab.send("Input.dispatchKeyEvent", type="keyDown", key="h")
-            self.assertTrue(becomes_true(lambda: self.has("#pool.aiming")))
-            self.assertEqual(self.tide(), f"{tides} of 24")
+            self.tab.press("h")
+            self.assertTrue(becomes_true(lambda: self.tab.has("#pool.aiming")))
+            self.assertEqual(self.tab.text("#tide"), f"{tides} of 24")
             self.tab.evaluate(f"document.querySelector('#pool').{click}")
             self.tab.wait_for_frames()
-            self.assertEqual(self.tide(), f"{tides + 1} of 24")
+            self.assertEqual(self.tab.text("#tide"), f"{tides + 1} of 24")
 
     def pictures(self):
         return self.tab.evaluate("[...document.querySelectorAll('canvas')].map(c => c.toDataURL())")
 
     def open_every_picture(self):
-        self.open_pool()
+        self.tab.open_pool()
         self.tab.evaluate("document.querySelector('footer button:last-child').click()")
-        self.assertTrue(becomes_true(lambda: self.has(".shores canvas")))
+        self.assertTrue(becomes_true(lambda: self.tab.has(".shores canvas")))
         self.tab.wait_for_frames()
 
     def test_the_page_looks_the_same_whichever_canvas_the_browser_wipes(self):
-        self.tab.send("Page.addScriptToEvaluateOnNewDocument", source=LIST_CANVASES)
+        self.tab.run_before_each_page(LIST_CANVASES)
         self.open_every_picture()
         for index in range(self.tab.evaluate("canvases.size")):
             with self.subTest(canvas=index):
@@ -93,7 +82,7 @@ class Devices(unittest.TestCase):
                 self.assertTrue(self.pictures() == before)
 
     def test_the_page_goes_on_while_the_pool_cannot_be_drawn_on(self):
-        self.open_pool()
+        self.tab.open_pool()
         before = self.pictures()
 
         # Until its graphics are back, a pen ignores what it's told.

@@ -2,16 +2,14 @@
 """Keyboards other than the US one. Stet's test tabs can't give a key's place apart from what it types."""
 import unittest
 
-from chromium import blank_tab
-from games import cradle_106
-
-ALT, CTRL, META, SHIFT = 1, 2, 4, 8
+from chromium import ALT, CTRL, META, SHIFT, blank_tab
+from games import CRADLE_106
 
 
 class Keyboards(unittest.TestCase):
     def setUp(self):
         self.tab = self.enterContext(blank_tab())
-        self.tab.store(game=cradle_106(10))
+        self.tab.store(game=CRADLE_106.saved(10))
         self.tab.open_pool()
 
     def after(self, place, typed, modifiers=0, read="#score, #tide"):

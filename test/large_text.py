@@ -6,7 +6,7 @@ import random
 import unittest
 
 from chromium import blank_tab
-from games import LOSING, THREE_TRIPLETS, cradle_106, saved_game
+from games import CRADLE_106, LOSING, NEW_ISLANDS, THREE_TRIPLETS
 
 LIST_FAULTS = pathlib.Path(__file__).with_name("layout_faults.js").read_text()
 
@@ -54,7 +54,7 @@ class LargeText(unittest.TestCase):
         for font_size in [20, 24]:
             for window in [(1366, 768), (640, 360), (360, 640)]:
                 with self.subTest(font_size=font_size, window=window):
-                    self.tab.store(game=cradle_106(10))
+                    self.tab.store(game=CRADLE_106.saved(10))
                     self.tab.open_pool()
                     self.show(font_size, *window)
                     root_size = self.tab.evaluate("getComputedStyle(document.documentElement).fontSize")
@@ -66,8 +66,7 @@ class LargeText(unittest.TestCase):
     def expect_no_faults(self, game, keys=(), presses=(), best='[["cradle",140],["islands",140]]'):
         self.tab.store(game=game, best=best)
         self.tab.open_pool()
-        for key in keys:
-            self.tab.press(key)
+        self.tab.press(*keys)
         for selector in presses:
             self.tab.evaluate(f"document.querySelector('{selector}').click()")
             self.tab.wait_for_frames()
@@ -84,37 +83,37 @@ class LargeText(unittest.TestCase):
         self.assertFalse(faults)
 
     def test_a_game_with_a_stone_aimed_and_a_tide_shown(self):
-        self.expect_no_faults(cradle_106(10), keys="hf")
+        self.expect_no_faults(CRADLE_106.saved(10), keys="hf")
 
     def test_the_longest_names_and_a_tip(self):
-        self.expect_no_faults(saved_game([], shore="islands", seed=20878, deal="nine_shapes"), keys="h")
+        self.expect_no_faults(NEW_ISLANDS.saved(0), keys="h")
 
     def test_a_hand_of_three_triplets(self):
-        self.expect_no_faults(saved_game(THREE_TRIPLETS, seed=20885, deal="nine_shapes"))
+        self.expect_no_faults(THREE_TRIPLETS.saved(18))
 
     def test_the_alarm(self):
-        self.expect_no_faults(saved_game(LOSING[:8]))
+        self.expect_no_faults(LOSING.saved(8))
 
     def test_the_longest_message(self):
         self.expect_no_faults("x", best="x")
 
     def test_the_alarm_and_a_save_that_cannot_be_read(self):
-        self.expect_no_faults(saved_game(LOSING[:8]), keys=["ArrowUp", "f"], best="x")
+        self.expect_no_faults(LOSING.saved(8), keys=["ArrowUp", "f"], best="x")
 
     def test_a_win_during_its_time_lapse(self):
-        self.expect_no_faults(cradle_106(24), presses=[".ending button:nth-child(2)"])
+        self.expect_no_faults(CRADLE_106.saved(24), presses=[".ending button:nth-child(2)"])
 
     def test_a_win(self):
-        self.expect_no_faults(cradle_106(24))
+        self.expect_no_faults(CRADLE_106.saved(24))
 
     def test_a_loss(self):
-        self.expect_no_faults(saved_game(LOSING))
+        self.expect_no_faults(LOSING.saved(10))
 
     def test_choosing_a_pool(self):
-        self.expect_no_faults(cradle_106(10), presses=["footer button:last-child"])
+        self.expect_no_faults(CRADLE_106.saved(10), presses=["footer button:last-child"])
 
     def test_how_to_play(self):
-        self.expect_no_faults(cradle_106(10), presses=["footer button:first-child", "summary"])
+        self.expect_no_faults(CRADLE_106.saved(10), presses=["footer button:first-child", "summary"])
 
 
 unittest.main()

@@ -2,8 +2,8 @@
 """What the canvas shows, where Stet's test tabs can't read it a pixel at a time."""
 import unittest
 
-from chromium import becomes_true, blank_tab, site_address
-from games import saved_game
+from chromium import blank_tab
+from games import CRADLE_106, WINNING
 
 # This notes each text that's drawn, with its site and the size of its font on the screen.
 LIST_TEXTS = """
@@ -28,30 +28,11 @@ DIFFERENCE = """() => {
     return now.slice(0, -square[8]).reduce((most, _, i) => Math.max(most, Math.abs(change(i))), 0)
 }"""
 
-# The largest pool that still has eight tides ahead. Each move is a slot, its turns and a site.
-SIXTEEN_MOVES = [
-    (0, 0, 1, -1), (0, 0, -1, 1), (0, 0, 1, 1), (0, 1, 0, -1), (2, 0, -1, 2), (2, 1, 0, 2),
-    (2, 0, 2, 0), (0, 1, 2, 1), (0, 0, 1, 2), (0, 1, 2, -1), (0, 0, 3, 0), (0, 0, -1, -1),
-    (0, 1, -1, 0), (0, 0, -2, 0), (0, 0, 0, -2), (0, 0, -1, -2),
-]
-
 
 class Pictures(unittest.TestCase):
     def setUp(self):
         self.tab = self.enterContext(blank_tab())
-
-    def open_cradle(self, moves, **fields):
-        game = saved_game(moves, **fields)
-        source = f"localStorage.setItem('game', '{game}'); {LIST_TEXTS}"
-        self.tab.send("Page.addScriptToEvaluateOnNewDocument", source=source)
-        self.tab.visit(site_address())
-        self.assertTrue(becomes_true(lambda: self.tab.evaluate("'pool' in window")))
-        self.tab.wait_for_frames()
-
-    def press(self, *keys):
-        for key in keys:
-            self.tab.send("Input.dispatchKeyEvent", type="keyDown", key=key)
-            self.tab.wait_for_frames()
+        self.tab.run_before_each_page(LIST_TEXTS)
 
     def numbers(self):
         self.tab.evaluate("texts.clear()")
@@ -65,30 +46,34 @@ class Pictures(unittest.TestCase):
         self.tab.send(
             "Emulation.setDeviceMetricsOverride", width=360, height=640, deviceScaleFactor=2, mobile=True
         )
-        self.open_cradle([])
+        self.tab.store(game=WINNING.saved(0))
+        self.tab.open_pool()
         self.assertEqual(self.numbers(), {"-1,1": "+3", "1,1": "+4"})
-        self.press("r", "r")
+        self.tab.press("r", "r")
         self.assertEqual(self.numbers(), {"-1,1": "+4", "1,1": "−3"})
-        self.press("m")
+        self.tab.press("m")
         self.assertEqual(self.numbers(), {})
 
     def test_the_triplets_have_the_same_numbers_after_two_turns(self):
-        self.open_cradle([], deal="nine_shapes", seed=20878)
+        self.tab.store(game=CRADLE_106.saved(0))
+        self.tab.open_pool()
         unturned = {"0,-1": "+2", "1,-1": "+5", "-1,1": "+7", "1,1": "+10", "0,2": "+1"}
         turned = {"1,-1": "+1", "-1,1": "+8", "1,1": "−2", "-1,2": "−1", "0,2": "+1"}
         self.assertEqual(self.numbers(), unturned)
-        self.press("r")
+        self.tab.press("r")
         self.assertEqual(self.numbers(), turned)
-        self.press("r")
+        self.tab.press("r")
         self.assertEqual(self.numbers(), unturned)
 
     def test_a_tide_ahead_that_is_redrawn_in_parts_looks_as_it_does_when_drawn_afresh(self):
-        self.open_cradle(SIXTEEN_MOVES)
-        self.press(*"fffffff")
+        # This is the largest pool that still has eight tides ahead.
+        self.tab.store(game=WINNING.saved(16))
+        self.tab.open_pool()
+        self.tab.press(*"fffffff")
         arrows = ["ArrowDown", "ArrowDown", "ArrowRight", "ArrowRight", "ArrowUp", "ArrowUp", "ArrowLeft"]
         for key in ["f", "h", "r", "2", *arrows]:
             with self.subTest(key=key):
-                self.press(key)
+                self.tab.press(key)
                 self.tab.evaluate(f"({DIFFERENCE})()")
 
                 # The page draws everything again once its canvas has been wiped.
