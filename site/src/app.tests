@@ -1,9 +1,6 @@
 import test_tabs { css, wait }
-import ./art/layout { patch_middle }
-import ./art/point { Point }
-import ./player {
-  aim_at, click_site, look_at, look_at_point, look_at_stone, open_pool, tap_site, text_of,
-}
+import ./onlooker { look_at, look_at_ring, look_at_stone }
+import ./player { aim_at, click_site, open_pool, tap_site, text_of }
 import ./rules/hex { Hex }
 import ./rules/samples { winning }
 
@@ -106,12 +103,7 @@ test "a tide takes a moment to grow, unless the player has asked for less motion
 test "a crevice that has been besieged for three tides has two pieces left in its ring" {
   tab = open_pool(record: winning(5))
   wait(1s)
-  pieces = List.filled_by(5, i => {
-    offset = Point.polar((F64(i) * 72.0 - 54.0).to_radians(), 18.0)
-    look_at_point(tab, patch_middle(Hex(3, -1)) + offset)
-  })
-
-  expect pieces.join("") == "###cc"
+  expect look_at_ring(tab, Hex(3, -1)) == "###cc"
 }
 
 test "the stone in the hand is drawn as it's turned" {

@@ -1,10 +1,10 @@
 // Which stones the page deals.
 import json
 import test_tabs { BrowserTab, css, wait }
-import ./player { click_site, open_pool, open_with_saved, play, saved_record, text_of }
+import ./player { choose_pool, click_site, open_pool, open_with_saved, play, saved_record, text_of }
+import ./rules/hex { Hex }
 import ./rules/samples { cradle_106, first_moves, islands_40, losing, taken_back_to }
 import ./rules/shore { Shore }
-import ./rules/hex { Hex }
 
 with test_tabs
 
@@ -14,17 +14,11 @@ const nine_names: List<Text> = [
   "Cove", "Knuckle", "Ledge", "Neck", "Nook", "Slab", "Triplets", "Twins", "Wall",
 ]
 
-fn start(tab: BrowserTab, shore: Shore, uses_todays_stones: Bool = true) {
-  tab.click("New pool")
-  if not uses_todays_stones { tab.click("Today's stones, in the same order for everyone") }
-  tab.click(css(".shores b", text: shore.label))
-}
-
 test "a new game that's won has had two rounds of all nine shapes, and then no repeat" {
   set_time_limit(300s)
   tab = open_pool()
   tab.set_reduced_motion(true)
-  start(tab, :cradle, uses_todays_stones: each(true, false))
+  choose_pool(tab, :cradle, uses_todays_stones: each(true, false))
   var dealt = tab.texts(css(".stones button"))
   for tide in 1..=24 {
     for key in ["h", "enter"] { tab.press(key) }
@@ -41,7 +35,7 @@ test "a first visit, and today's stones in any pool, bring the same stones in th
   set_time_limit(240s)
   tab = open_with_saved(none)
   chosen = each(none, some(Shore.cradle), some(Shore.islands), some(Shore.chase))
-  if chosen is some(shore) { start(tab, shore) }
+  if chosen is some(shore) { choose_pool(tab, shore) }
   expect hand(tab) == "Triplets | Knuckle | Slab"
 
   // These sites are open in every pool.
@@ -75,7 +69,7 @@ test "tabs that are open together follow a change of deal, though the seed is th
   set_time_limit(120s)
   tabs = [0, 1].map(_ => open_pool(record: first_moves(islands_40, 0)))
   expect hand(tabs[1]) == "Ledge | Cove | Slab"
-  start(tabs[0], :islands)
+  choose_pool(tabs[0], :islands)
   expect hand(tabs[1]) == "Triplets | Knuckle | Slab"
   click_site(tabs[1], Hex(0, 0))
   expect hand(tabs[0]) == "Wall | Knuckle | Slab" and saved_record(tabs[0]).deal == :nine_shapes

@@ -1,7 +1,8 @@
 import test_tabs { BrowserTab, css, wait }
 import ./art/layout { corner_point }
 import ./art/point { Point }
-import ./player { click_site, color_at, look_at, open_pool, play, text_of }
+import ./onlooker { color_at, look_at }
+import ./player { click_site, open_pool, play, text_of }
 import ./rules/basin { open_sites, sites }
 import ./rules/game { Move, Record }
 import ./rules/hex { Hex }

@@ -1,6 +1,7 @@
 import random
 import test_tabs { BrowserTab, css }
-import ./player { aim_at, look_at_stone, open_pool, saved_record, tap_site, text_of }
+import ./onlooker { look_at_stone }
+import ./player { aim_at, open_pool, patches, saved_record, tap_site, text_of }
 import ./rules/game { Game, Move }
 import ./rules/hint { suggest }
 import ./rules/samples { cradle_79, first_moves, losing, ringed_hole, taken_back_to }
@@ -94,7 +95,7 @@ test "the arrow keys reach a hole with stones all round it, and every site from 
   expect text_of(tab, "#score, #tide") == "36 | 15 of 24"
   for key in routes(open, last_laid)[Hex(1, -1)] + ["enter"] { tab.press(key) }
   expect text_of(tab, ".scoreboard dd") == "40 | 4 | 16 of 24"
-  expect text_of(tab, ".cover").replace(" of the patches", "") == "17 | 44 | 17"
+  expect patches(tab) == "17 | 44 | 17"
 }
 
 test "the arrow keys can reach every open site" {

@@ -3,10 +3,12 @@ import json
 import test_tabs { BrowserTab, css, wait }
 import ./art/layout { corner_point, patch_middle, patch_outline, site_outline }
 import ./art/point { Point }
-import ./onlooker { corners_of, expect_patches_drawn, look_beside_shrimp, shrimp_seen }
+import ./onlooker {
+  colors_at, corners_of, expect_patches_drawn, look_at, look_at_ring, look_beside_shrimp,
+  shrimp_seen,
+}
 import ./player {
-  aim_at, click_site, color_at, colors_at, look_at, look_at_point, open_pool, saved_record,
-  tap_site, text_of,
+  aim_at, choose_pool, click_site, is_aiming, open_pool, patches, saved_record, tap_site, text_of,
 }
 import ./rules/basin { laid_sites }
 import ./rules/forecast { Forecast }
@@ -36,8 +38,6 @@ fn shown_tide(tab: BrowserTab) -> Int? {
   pressed.replace("Tide ", "").to_int() else panic("no tide is pressed")
 }
 
-fn patches(tab: BrowserTab) -> Text { text_of(tab, ".cover").replace(" of the patches", "") }
-
 // How many shrimp are drawn on this record's pool, and how many of its patches are outlined.
 fn shrimp_and_outlines(tab: BrowserTab, record: Record) -> (Int, Int) {
   wait(1s)
@@ -58,12 +58,11 @@ fn middles_of_sides(outline: [Point]) -> List<Point> {
   List.filled_by(6, i => outline[i].toward(outline[(i + 1) % 6], 0.5))
 }
 
-// Each piece of the ring of each crevice that's besieged in this pool.
+// The ring of each crevice that's besieged in this pool.
 fn rings(tab: BrowserTab, pool: Pool) -> List<Text> {
   crevices = pool.patches.keys()
     .filter(it => pool.patches[it].ground == :crevice and pool.patches[it].siege > 0)
-  offsets = List.filled_by(5, i => Point.polar((F64(i) * 72.0 - 54.0).to_radians(), 18.0))
-  crevices.map(place => offsets.map(it => look_at_point(tab, patch_middle(place) + it)).join(""))
+  crevices.map(place => look_at_ring(tab, place))
 }
 
 test "a tide that's foreseen with a stone aimed is the same once the stone is laid" {
@@ -164,7 +163,7 @@ test "a short forecast shows its last tide, beside the alarm, until it's long ag
   expect shown_tide(tab) == 16
   tab.press("escape")
   expect shown_tide(tab) is none and patches(tab) == "25 | 14 | 3"
-  expect tab.count(css("#pool.aiming")) == 0
+  expect not is_aiming(tab)
 }
 
 test "in a short forecast, the keys and buttons go by the tide that's shown" {
@@ -241,8 +240,7 @@ test "every change to the game returns to now" {
   tab.press("u")
   expect shown_tide(tab) is none and text_of(tab, "#tide") == "0 of 24"
   tab.press("f")
-  tab.click("New pool")
-  tab.click(css(".shores b", text: "The Chase"))
+  choose_pool(tab, :chase)
   expect shown_tide(tab) is none
 }
 

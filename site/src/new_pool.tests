@@ -1,11 +1,10 @@
 import test_tabs { BrowserTab, css, open_blank_tab, wait }
-import ./player { click_site, look_at_stone, open_pool, saved_record, text_of }
+import ./onlooker { look_at_stone }
+import ./player { choose_pool, click_site, open_pool, saved_record, text_of }
 import ./rules/hex { Hex }
 import ./rules/samples { losing, winning }
 
 with test_tabs
-
-fn choose(tab: BrowserTab, label: Str) { tab.click(css(".shores b", text: label)) }
 
 test "choosing a pool starts it, after a warning that can be heeded" {
   tab = open_pool(record: winning(3))
@@ -13,8 +12,7 @@ test "choosing a pool starts it, after a warning that can be heeded" {
   expect tab.is_visible("This ends the game that you're playing.")
   tab.click("Cancel")
   expect text_of(tab, "#tide") == "3 of 24"
-  tab.click("New pool")
-  choose(tab, "Three Islands")
+  choose_pool(tab, :islands)
   expect text_of(tab, "#shore, .scoreboard dd") == "Three Islands | 0 | 0 | 0 of 24"
   expect look_at_stone(tab, Hex(0, 0)) == "~~~~~~~" and look_at_stone(tab, Hex(1, 0)) == "s#sssss"
 }
@@ -52,8 +50,7 @@ test "a win gets no warning until it's undone, and a new pool has no moves waiti
   expect not new_pool_warns(tab)
   tab.click("Undo")
   expect text_of(tab, "#score, #tide") == "72 | 23 of 24" and new_pool_warns(tab)
-  tab.click("New pool")
-  choose(tab, "The Chase")
+  choose_pool(tab, :chase)
   expect tab.is_disabled("Redo") and not new_pool_warns(tab)
   expect saved_record(tab).waiting.is_empty()
 }
@@ -63,12 +60,9 @@ test "today's stones come from the date, and others don't" {
   todays = `{"shore":"chase","seed":20878,"moves":[],"waiting":[],"deal":"nine_shapes",`
     + `"hidden":{"moves":[],"waiting":[]}}`
   tab = open_pool()
-  tab.click("New pool")
-  choose(tab, "The Chase")
+  choose_pool(tab, :chase)
   expect tab.stored(:local, "game") == todays
-  tab.click("New pool")
-  tab.click("Today's stones, in the same order for everyone")
-  choose(tab, "The Chase")
+  choose_pool(tab, :chase, uses_todays_stones: false)
   expect tab.stored(:local, "game") != todays
 }
 
@@ -90,8 +84,7 @@ test "a game has the stones of the player's own date when it began, however long
   tab.hide()
   wait(24h)
   tab.show()
-  tab.click("New pool")
-  choose(tab, "The Chase")
+  choose_pool(tab, :chase)
   expect saved_deal(tab) == (Shore.chase, day + 2)
 }
 

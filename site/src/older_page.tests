@@ -1,7 +1,7 @@
 // Sharing the browser with a page from before the Triplets. slow/older_page.py tries a real one.
 import json { Json }
-import test_tabs { BrowserTab, css }
-import ./player { open_pool, open_with_saved, play, saved_record, text_of }
+import test_tabs { BrowserTab }
+import ./player { choose_pool, open_pool, open_with_saved, patches, play, saved_record, text_of }
 import ./rules/game { Move, Record }
 import ./rules/samples { cradle_106, cradle_79, first_moves, taken_back_to }
 import ./rules/shore { Shore }
@@ -33,11 +33,11 @@ test "Undo and Redo in an older page leave a game of nine shapes as it was" {
   undo_and_redo_in_older_page(tab)
   tab.reload()
   expect text_of(tab, "#score, #tide, .stones button") == "32 | 10 of 24 | Knuckle | Neck | Slab"
-  expect text_of(tab, ".cover").replace(" of the patches", "") == "15 | 19 | 31"
+  expect patches(tab) == "15 | 19 | 31"
   play(tab, cradle_106.moves[10..])
   undo_and_redo_in_older_page(tab)
   expect text_of(tab, "#shore, #score") == "The Cradle · best 106 | 106"
-  expect text_of(tab, ".cover").replace(" of the patches", "") == "46 | 62 | 33"
+  expect patches(tab) == "46 | 62 | 33"
 }
 
 test "a stone that's laid in an older page puts that page's game in place of this one" {
@@ -74,9 +74,7 @@ fn make(tab: BrowserTab, change: Change) {
     :undo => tab.click("Undo")
     :redo => tab.click("Redo")
     :try_again => tab.click("Try again")
-    :new_pool => for target in ["New pool", css(".shores b", text: "The Chase")] {
-      tab.click(target)
-    }
+    :new_pool => choose_pool(tab, :chase)
   }
 }
 

@@ -1,12 +1,50 @@
-// What the page tests share for reading a whole pool back from the canvas.
-import test_tabs { BrowserTab }
+// What the page tests share for reading the canvas.
+import test_tabs { BrowserTab, TestColor, css, wait }
 import ./art/layout { corner_point, patch_middle }
 import ./art/point { Point }
-import ./player { color_at, colors_at, look_at_point }
+import ./player { pixel_in }
 import ./rules/hex { Hex }
 import ./rules/pool { Patch, Pool }
 import ./rules/shrimp { Corner, shrimp_in }
 import ./rules/stone { places_under }
+
+pub fn color_at(tab: BrowserTab, point: Point) -> TestColor { colors_at(tab, [point])[0] }
+
+pub fn colors_at(tab: BrowserTab, points: [Point]) -> List<TestColor> {
+  box = tab.bounding_box(css("#pool"))
+  points.map(point => {
+    pixel = pixel_in(box, point)
+    tab.color_at(css("#pool"), pixel.x, pixel.y)
+  })
+}
+
+// What a patch looks like: s, c or m for a crust, `.` for pale rock, `#` for the dark rock of a
+// ridge or an empty crevice, and `~` for water.
+pub fn look_at(tab: BrowserTab, place: Hex) -> Str {
+  look_at_point(tab, patch_middle(place) + Point(1.0, 2.0))
+}
+
+pub fn look_at_point(tab: BrowserTab, point: Point) -> Str {
+  TestColor { r, g, b, .. } = color_at(tab, point)
+  if r > g + 20 and r > b + 20 {
+    return if g > b + 15 { "s" } else { "c" }
+  }
+
+  if g > r + 30 and g >= b { return "m" }
+  if b > r + 45 { "~" } else if r > 120 { "." } else { "#" }
+}
+
+// Waits for the pool to settle, and reads a stone in the order of its pattern.
+pub fn look_at_stone(tab: BrowserTab, site: Hex) -> Text {
+  wait(2.5s)
+  places_under(site).map(place => look_at(tab, place)).join("")
+}
+
+// The five pieces of a crevice's ring, clockwise from the top.
+pub fn look_at_ring(tab: BrowserTab, place: Hex) -> Text {
+  offsets = List.filled_by(5, i => Point.polar((F64(i) * 72.0 - 54.0).to_radians(), 18.0))
+  offsets.map(offset => look_at_point(tab, patch_middle(place) + offset)).join("")
+}
 
 // Every corner of every patch, including those at the water's edge.
 pub fn corners_of(pool: Pool) -> List<Corner> {

@@ -1,7 +1,8 @@
 import test_tabs { css, wait }
 import ./art/layout { corner_point, patch_middle }
 import ./art/point { Point }
-import ./player { aim_at, click_site, color_at, look_at_point, open_pool, play, text_of }
+import ./onlooker { color_at, look_at_point }
+import ./player { aim_at, click_site, open_pool, play, text_of }
 import ./rules/hex { Hex }
 import ./rules/samples { cradle_106, first_moves, losing, winning }
 import ./rules/shrimp { Corner }

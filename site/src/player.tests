@@ -1,12 +1,13 @@
-// What the page tests share: a player who points at sites and looks at patches.
+// What the page tests share: a player who opens the page, plays and reads its words. onlooker.tests
+// reads the canvas.
 import json
-import test_tabs { BoundingBox, BrowserTab, TestColor, css, open_blank_tab, wait }
-import ./art/layout { patch_middle, scale_to_fit, site_middle }
+import test_tabs { BoundingBox, BrowserTab, css, open_blank_tab }
+import ./art/layout { scale_to_fit, site_middle }
 import ./art/point { Point }
 import ./rules/game { Move, Record }
 import ./rules/hex { Hex }
 import ./rules/save { read_save }
-import ./rules/stone { places_under }
+import ./rules/shore { Shore }
 
 pub fn open_pool(
   record: Record = Record { shore: :cradle, seed: 1 },
@@ -63,36 +64,18 @@ pub fn play(tab: BrowserTab, moves: [Move]) {
   }
 }
 
+// It goes through the New pool dialog.
+pub fn choose_pool(tab: BrowserTab, shore: Shore, uses_todays_stones: Bool = true) {
+  tab.click("New pool")
+  if not uses_todays_stones { tab.click("Today's stones, in the same order for everyone") }
+  tab.click(button_for(shore))
+}
+
+pub fn button_for(shore: Shore) -> Text { css(".shores b", text: shore.label) }
+
 pub fn text_of(tab: BrowserTab, selector: Str) -> Text { tab.texts(css(selector)).join(" | ") }
 
-pub fn color_at(tab: BrowserTab, point: Point) -> TestColor { colors_at(tab, [point])[0] }
+// The counts for sponge, coral and sea mat.
+pub fn patches(tab: BrowserTab) -> Text { text_of(tab, ".cover").replace(" of the patches", "") }
 
-pub fn colors_at(tab: BrowserTab, points: [Point]) -> List<TestColor> {
-  box = tab.bounding_box(css("#pool"))
-  points.map(point => {
-    pixel = pixel_in(box, point)
-    tab.color_at(css("#pool"), pixel.x, pixel.y)
-  })
-}
-
-// What a patch looks like: s, c or m for a crust, `.` for pale rock, `#` for the dark rock of a
-// ridge or an empty crevice, and `~` for water.
-pub fn look_at(tab: BrowserTab, place: Hex) -> Str {
-  look_at_point(tab, patch_middle(place) + Point(1.0, 2.0))
-}
-
-pub fn look_at_point(tab: BrowserTab, point: Point) -> Str {
-  TestColor { r, g, b, .. } = color_at(tab, point)
-  if r > g + 20 and r > b + 20 {
-    return if g > b + 15 { "s" } else { "c" }
-  }
-
-  if g > r + 30 and g >= b { return "m" }
-  if b > r + 45 { "~" } else if r > 120 { "." } else { "#" }
-}
-
-// Waits for the pool to settle, and reads a stone in the order of its pattern.
-pub fn look_at_stone(tab: BrowserTab, site: Hex) -> Text {
-  wait(2.5s)
-  places_under(site).map(place => look_at(tab, place)).join("")
-}
+pub fn is_aiming(tab: BrowserTab) -> Bool { tab.count(css("#pool.aiming")) == 1 }

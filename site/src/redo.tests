@@ -1,16 +1,15 @@
 // Taking moves back, and laying them again, on the page.
 import json
 import random
-import test_tabs { BrowserTab, css }
+import test_tabs
 import ./player {
-  aim_at, click_site, open_pool, open_with_saved, play, saved_record, tap_site, text_of,
+  aim_at, click_site, is_aiming, open_pool, open_with_saved, patches, play, saved_record, tap_site,
+  text_of,
 }
 import ./rules/hex { Hex }
 import ./rules/samples { first_moves, losing, taken_back_to, winning }
 
 with test_tabs
-
-fn covers(tab: BrowserTab) -> Text { text_of(tab, ".cover").replace(" of the patches", "") }
 
 test "a game saved before there was Redo can be undone by a held U, reloaded and redone" {
   set_time_limit(120s)
@@ -24,7 +23,7 @@ test "a game saved before there was Redo can be undone by a held U, reloaded and
   tab.reload()
   expect text_of(tab, ".scoreboard dd") == "0 | 1 | 0 of 24" and tab.is_enabled("Redo")
   for _ in 0..13 { tab.press("shift+u") }
-  expect text_of(tab, ".scoreboard dd") == "39 | 3 | 12 of 24" and covers(tab) == "21 | 32 | 28"
+  expect text_of(tab, ".scoreboard dd") == "39 | 3 | 12 of 24" and patches(tab) == "21 | 32 | 28"
   expect text_of(tab, ".stones button") == "Cove | Neck | Neck" and tab.is_disabled("Redo")
 }
 
@@ -36,9 +35,9 @@ test "Redo ignores what's picked, turned and aimed, and leaves nothing aimed" {
   for key in ["h", "3", "r"] { tab.press(key) }
   expect tab.is_visible("Lay stone")
   tab.click("Redo")
-  expect text_of(tab, "#score, #tide") == "36 | 11 of 24" and covers(tab) == "16 | 29 | 31"
+  expect text_of(tab, "#score, #tide") == "36 | 11 of 24" and patches(tab) == "16 | 29 | 31"
   expect text_of(tab, ".stones button") == "Nook | Neck | Neck"
-  expect not tab.is_visible("Lay stone") and tab.count(css("#pool.aiming")) == 0
+  expect not tab.is_visible("Lay stone") and not is_aiming(tab)
   play(tab, winning(12).moves[11..])
   expect text_of(tab, "#score") == "39" and saved_record(tab) == winning(12)
 }
@@ -49,9 +48,9 @@ test "aiming by mouse or finger, or a click that lays nothing, leaves the moves 
   click_site(tab, Hex(0, 0))
   tap_site(tab, Hex(2, 0))
   aim_at(tab, Hex(-1, 0))
-  expect tab.count(css("#pool.aiming")) == 1
+  expect is_aiming(tab)
   tab.press("shift+u")
-  expect saved_record(tab) == taken_back_to(winning(2), 1) and tab.count(css("#pool.aiming")) == 0
+  expect saved_record(tab) == taken_back_to(winning(2), 1) and not is_aiming(tab)
 }
 
 test "laying a stone by hand drops the waiting moves, even if it's the same move" {

@@ -1,7 +1,6 @@
 import test_tabs
-import ./player {
-  click_site, look_at_stone, open_pool, open_with_saved, play, saved_record, tap_site, text_of,
-}
+import ./onlooker { look_at_stone }
+import ./player { click_site, open_pool, open_with_saved, play, saved_record, tap_site, text_of }
 import ./rules/samples { chase_39, cradle_79, first_moves, islands_40, taken_back_to, winning }
 
 with test_tabs

@@ -2,7 +2,8 @@
 import test_tabs { BrowserTab, css, wait }
 import ./art/layout { site_middle }
 import ./art/point { Point }
-import ./player { aim_at, colors_at, open_pool, play, saved_record, text_of }
+import ./onlooker { colors_at }
+import ./player { aim_at, open_pool, play, saved_record, text_of }
 import ./rules/hex { Hex }
 import ./rules/samples { chase_5, losing, winning }
 

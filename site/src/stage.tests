@@ -1,8 +1,8 @@
 // Reads the whole canvas back, and compares it with the pool that the rules give.
 import test_tabs { wait }
 import ./art/layout { site_middle }
-import ./onlooker { corners_of, expect_patches_drawn, shrimp_seen }
-import ./player { color_at, open_pool, play }
+import ./onlooker { color_at, corners_of, expect_patches_drawn, shrimp_seen }
+import ./player { open_pool, play }
 import ./rules/basin { has_stone, sites }
 import ./rules/marks { Mark, marks_for }
 import ./rules/samples { chase_39, cradle_79, first_moves, islands_40, losing, winning }

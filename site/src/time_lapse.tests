@@ -1,5 +1,6 @@
 import test_tabs { wait }
-import ./player { look_at, open_pool, saved_record, text_of }
+import ./onlooker { look_at }
+import ./player { open_pool, saved_record, text_of }
 import ./rules/hex { Hex }
 import ./rules/samples { islands_40, losing }
 

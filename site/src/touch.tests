@@ -2,7 +2,8 @@
 import json
 import test_tabs { BrowserTab, css, open_blank_tab }
 import ./art/layout { site_middle }
-import ./player { look_at_stone, pixel_of, tap_site, text_of }
+import ./onlooker { look_at_stone }
+import ./player { button_for, is_aiming, pixel_of, tap_site, text_of }
 import ./rules/hex { Hex }
 import ./rules/samples { winning }
 
@@ -25,8 +26,6 @@ fn touch(tab: BrowserTab, site: Hex) {
   pixel = pixel_of(tab, site_middle(site))
   tab.finger_down(css("#pool"), pixel.x, pixel.y)
 }
-
-fn is_aiming(tab: BrowserTab) -> Bool { tab.count(css("#pool.aiming")) == 1 }
 
 // A click lays the stone if it's already aimed there. Chromium ends a finger's hover before its
 // click, which would hide the mistake, so this looks while the finger is still down.
@@ -67,7 +66,7 @@ test "a tap only aims again after a tap elsewhere, an Undo or a new pool" {
   tap_site(tab, east)
   expect is_aiming(tab) and text_of(tab, "#tide") == "0 of 24"
   tab.tap("New pool")
-  tab.tap(css(".shores b", text: "The Cradle"))
+  tab.tap(button_for(:cradle))
   tap_site(tab, east)
   expect is_aiming(tab) and text_of(tab, "#tide") == "0 of 24"
 }

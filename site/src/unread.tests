@@ -2,7 +2,7 @@
 import json
 import test_tabs { BoundingBox, BrowserTab, css, open_blank_tab, role }
 import ./art/layout { site_middle }
-import ./player { click_site, pixel_of, text_of }
+import ./player { choose_pool, click_site, pixel_of, text_of }
 import ./rules/hex { Hex }
 import ./rules/samples { cradle_106, first_moves, losing, taken_back_to }
 import ./rules/save { write_save }
@@ -86,13 +86,7 @@ test "the message stays until a stone is laid or a pool is chosen, even with no 
   for button in ["New pool", "Cancel"] { tab.click(button) }
   expect messages(tab) == of_both
   tab.set_storage_full(each(false, true))
-  if each(true, false) {
-    tab.click("Lay stone")
-  } else {
-    tab.click("New pool")
-    tab.click(css(".shores b", text: "The Chase"))
-  }
-
+  if each(true, false) { tab.click("Lay stone") } else { choose_pool(tab, :chase) }
   expect not tab.has_text(css("body"), "couldn't be read")
 }
 
