@@ -1,15 +1,15 @@
 import test_tabs { css, wait }
 import ./onlooker { look_at, look_at_ring, look_at_stone }
 import ./player { aim_at, click_site, open_pool, tap_site, text_of }
+import ./rules/eight_shapes
 import ./rules/hex { Hex }
-import ./rules/samples { winning }
 
 with test_tabs
 
 const west = Hex(-1, 0)
 
 test "the first screen has three crusts, a shrimp and three stones to lay" {
-  tab = open_pool()
+  tab = open_pool(eight_shapes.unplayed)
   expect text_of(tab, ".scoreboard dd") == "0 | 1 | 0 of 24"
   expect text_of(tab, ".stones button") == "Cove | Neck | Slab"
   expect look_at_stone(tab, Hex(0, 0)) == "sssss#s"
@@ -19,7 +19,7 @@ test "the first screen has three crusts, a shrimp and three stones to lay" {
 }
 
 test "each stone brings one tide, and each shrimp scores at it" {
-  tab = open_pool()
+  tab = open_pool(eight_shapes.unplayed)
   click_site(tab, west)
   expect text_of(tab, ".scoreboard dd") == "1 | 1 | 1 of 24"
   expect look_at_stone(tab, west) == ".#s#..."
@@ -32,7 +32,7 @@ test "each stone brings one tide, and each shrimp scores at it" {
 }
 
 test "a stone is previewed and laid the way that it was turned" {
-  tab = open_pool()
+  tab = open_pool(eight_shapes.unplayed)
   tab.click("Neck")
   tab.click("Neck")
   tab.click("Turn")
@@ -43,7 +43,7 @@ test "a stone is previewed and laid the way that it was turned" {
 }
 
 test "a right click turns the stone and doesn't lay it" {
-  tab = open_pool()
+  tab = open_pool(eight_shapes.unplayed)
   aim_at(tab, west)
   tab.right_click(css("#pool"))
   expect look_at_stone(tab, west) == "..###.."
@@ -51,20 +51,20 @@ test "a right click turns the stone and doesn't lay it" {
 }
 
 test "a click on a stone, on far water or on the shore lays nothing" {
-  tab = open_pool()
+  tab = open_pool(eight_shapes.unplayed)
   for site in [Hex(0, 0), Hex(-3, 0), Hex(-4, 2)] { click_site(tab, site) }
   expect text_of(tab, "#tide") == "0 of 24"
 }
 
 test "a double click lays one stone" {
-  tab = open_pool()
+  tab = open_pool(eight_shapes.unplayed)
   aim_at(tab, west)
   tab.double_click(css("#pool"))
   expect text_of(tab, "#tide") == "1 of 24"
 }
 
 test "a press that's dragged off the pool lays nothing, and leaves no preview" {
-  tab = open_pool()
+  tab = open_pool(eight_shapes.unplayed)
   aim_at(tab, west)
   tab.pointer_down()
   tab.point_at(css("h1"), 5.0, 5.0)
@@ -73,7 +73,7 @@ test "a press that's dragged off the pool lays nothing, and leaves no preview" {
 }
 
 test "on a phone, one tap aims, and a second tap or the button lays the stone" {
-  tab = open_pool()
+  tab = open_pool(eight_shapes.unplayed)
   tab.resize(360, 760)
   expect not tab.overflows_horizontally(css("html"))
   tap_site(tab, Hex(1, 1))
@@ -89,7 +89,7 @@ test "on a phone, one tap aims, and a second tap or the button lays the stone" {
 
 test "a tide takes a moment to grow, unless the player has asked for less motion" {
   is_calm = each(false, true)
-  tab = open_pool()
+  tab = open_pool(eight_shapes.unplayed)
   tab.set_reduced_motion(is_calm)
   tab.set_frame_rate(10)
   wait(1s)
@@ -101,13 +101,13 @@ test "a tide takes a moment to grow, unless the player has asked for less motion
 }
 
 test "a crevice that has been besieged for three tides has two pieces left in its ring" {
-  tab = open_pool(record: winning(5))
+  tab = open_pool(eight_shapes.winning(5))
   wait(1s)
   expect look_at_ring(tab, Hex(3, -1)) == "###cc"
 }
 
 test "the stone in the hand is drawn as it's turned" {
-  tab = open_pool()
+  tab = open_pool(eight_shapes.unplayed)
   tab.click("Neck")
   picture = css(".stones [aria-pressed=true] canvas")
 
@@ -119,5 +119,5 @@ test "the stone in the hand is drawn as it's turned" {
 
 test "random use doesn't break the page" {
   set_time_limit(120s)
-  open_pool(record: winning(each(0, 23, 24))).run_random_steps(40)
+  open_pool(eight_shapes.winning(each(0, 23, 24))).run_random_steps(40)
 }

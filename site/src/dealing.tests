@@ -2,8 +2,10 @@
 import json
 import test_tabs { BrowserTab, css, wait }
 import ./player { choose_pool, click_site, open_pool, open_with_saved, play, saved_record, text_of }
+import ./rules/eight_shapes
 import ./rules/hex { Hex }
-import ./rules/samples { cradle_106, first_moves, islands_40, losing, taken_back_to }
+import ./rules/nine_shapes
+import ./rules/samples { first_moves, taken_back_to }
 import ./rules/shore { Shore }
 
 with test_tabs
@@ -16,7 +18,7 @@ const nine_names: List<Text> = [
 
 test "a new game that's won has had two rounds of all nine shapes, and then no repeat" {
   set_time_limit(300s)
-  tab = open_pool()
+  tab = open_pool(eight_shapes.unplayed)
   tab.set_reduced_motion(true)
   choose_pool(tab, :cradle, uses_todays_stones: each(true, false))
   var dealt = tab.texts(css(".stones button"))
@@ -55,19 +57,19 @@ test "a save that can't be read gives a new game with nine shapes" {
 
 test "a game with nine shapes keeps them through its time-lapse, Try again and a reload" {
   set_time_limit(120s)
-  tab = open_pool(record: cradle_106)
+  tab = open_pool(nine_shapes.cradle_106)
   tab.click("Watch it grow")
   wait(5s)
   expect text_of(tab, ".scoreboard dd") == "15 | 7 | 5 of 24"
   tab.click("Try again")
   tab.reload()
   expect hand(tab) == "Triplets | Knuckle | Slab"
-  expect saved_record(tab) == taken_back_to(cradle_106, 0)
+  expect saved_record(tab) == taken_back_to(nine_shapes.cradle_106, 0)
 }
 
 test "tabs that are open together follow a change of deal, though the seed is the same" {
   set_time_limit(120s)
-  tabs = [0, 1].map(_ => open_pool(record: first_moves(islands_40, 0)))
+  tabs = [0, 1].map(_ => open_pool(first_moves(eight_shapes.islands_40, 0)))
   expect hand(tabs[1]) == "Ledge | Cove | Slab"
   choose_pool(tabs[0], :islands)
   expect hand(tabs[1]) == "Triplets | Knuckle | Slab"
@@ -79,14 +81,16 @@ test "a game that was saved with eight shapes keeps them, even with today's seed
   set_time_limit(120s)
   tab = open_with_saved(`{"shore":"islands","seed":20878,"moves":[],"waiting":[]}`)
   expect hand(tab) == "Ledge | Cove | Slab"
-  play(tab, islands_40.moves[..3])
+  play(tab, eight_shapes.islands_40.moves[..3])
   tab.reload()
   expect hand(tab) == "Nook | Twins | Wall"
 }
 
 test "a game that was saved with eight shapes keeps them through Try again, Redo and Undo" {
   set_time_limit(120s)
-  tab = open_with_saved(`{"shore":"cradle","seed":1,"moves":` + json.encode(losing(10).moves) + "}")
+  tab = open_with_saved(
+    `{"shore":"cradle","seed":1,"moves":` + json.encode(eight_shapes.losing(10).moves) + "}"
+  )
   tab.click("Try again")
   tab.reload()
   expect hand(tab) == "Cove | Neck | Slab"

@@ -4,9 +4,10 @@ import ./art/point { Point }
 import ./onlooker { color_at, look_at }
 import ./player { click_site, open_pool, play, text_of }
 import ./rules/basin { open_sites, sites }
+import ./rules/eight_shapes
 import ./rules/game { Move, Record }
 import ./rules/hex { Hex }
-import ./rules/samples { chase_39, cradle_79, first_moves, islands_0, islands_40, losing, winning }
+import ./rules/samples { first_moves }
 import ./rules/shrimp { Corner }
 import ./rules/stone { places_under }
 
@@ -14,8 +15,8 @@ with test_tabs
 
 test "a whole game ends with its score, its stars and its chart" {
   set_time_limit(120s)
-  tab = open_pool()
-  play(tab, winning(24).moves)
+  tab = open_pool(eight_shapes.unplayed)
+  play(tab, eight_shapes.winning(24).moves)
   expect text_of(tab, ".scoreboard dd") == "80 | 8 | 24 of 24"
   expect text_of(tab, ".ending h2, .ending p") == "All three lived! | ★★★ A teeming pool."
   expect tab.attribute(css("figure svg"), "aria-label")
@@ -30,7 +31,7 @@ test "a whole game ends with its score, its stars and its chart" {
 
 test "a full pool is drawn patch for patch" {
   set_time_limit(120s)
-  tab = open_pool(record: winning(24))
+  tab = open_pool(eight_shapes.winning(24))
   wait(1s)
   stones = sites.map(site => places_under(site).map(place => look_at(tab, place)).join(""))
   expected = """
@@ -47,7 +48,7 @@ test "a full pool is drawn patch for patch" {
 
 test "shrimp are drawn at the corners where three colors meet, and at no others nearby" {
   set_time_limit(120s)
-  tab = open_pool(record: winning(24))
+  tab = open_pool(eight_shapes.winning(24))
   wait(1s)
   var seen = List<(Int, Int, Bool)>()
   for q in -4..=0 {
@@ -64,8 +65,8 @@ test "shrimp are drawn at the corners where three colors meet, and at no others 
 }
 
 test "the game is lost when a crust dies out, and Undo brings it back" {
-  tab = open_pool(record: losing(9))
-  play(tab, losing(10).moves[9..])
+  tab = open_pool(eight_shapes.losing(9))
+  play(tab, eight_shapes.losing(10).moves[9..])
   click_site(tab, Hex(1, 1))
   expect text_of(tab, ".ending h2") == "Sea mat died out" and tab.count(css(".stars")) == 0
   expect text_of(tab, ".scoreboard dd") == "16 | 0 | 10 of 24"
@@ -75,38 +76,38 @@ test "the game is lost when a crust dies out, and Undo brings it back" {
 }
 
 test "Try again deals the same stones" {
-  tab = open_pool(record: losing(10))
+  tab = open_pool(eight_shapes.losing(10))
   tab.click("Try again")
   expect text_of(tab, "#tide") == "0 of 24"
     and text_of(tab, ".stones button") == "Cove | Neck | Slab"
 }
 
 test "a lower score doesn't replace the best one" {
-  tab = open_pool(record: winning(23))
+  tab = open_pool(eight_shapes.winning(23))
   tab.store(:local, "best", `[["cradle",95]]`)
-  play(tab, winning(24).moves[23..])
+  play(tab, eight_shapes.winning(24).moves[23..])
   expect text_of(tab, "#score") == "80" and text_of(tab, "#shore") == "The Cradle · best 95"
 }
 
 test "a middling score earns two stars" {
-  var record = winning(12)
+  var record = eight_shapes.winning(12)
   while record.moves.size < 24 {
     record.moves.push(Move { slot: 0, turns: 0, site: open_sites(record.replay().pool)[0] })
   }
 
-  tab = open_pool(record: record)
+  tab = open_pool(record)
   expect text_of(tab, "#score, .ending p") == "62 | ★★☆ Score 80 for the next star."
 }
 
 test "the stars change at 40 and at 80, and not a point sooner" {
   set_time_limit(120s)
   (record, shown) = each(
-    (islands_0, "0 | ★☆☆ Score 40 for the next star."),
-    (chase_39, "39 | ★☆☆ Score 40 for the next star."),
-    (islands_40, "40 | ★★☆ Score 80 for the next star."),
-    (cradle_79, "79 | ★★☆ Score 80 for the next star."),
+    (eight_shapes.islands_0, "0 | ★☆☆ Score 40 for the next star."),
+    (eight_shapes.chase_39, "39 | ★☆☆ Score 40 for the next star."),
+    (eight_shapes.islands_40, "40 | ★★☆ Score 80 for the next star."),
+    (eight_shapes.cradle_79, "79 | ★★☆ Score 80 for the next star."),
   )
-  tab = open_pool(record: record)
+  tab = open_pool(record)
   expect text_of(tab, "#score, .ending p") == shown
   expect tab.name_of(css(".stars"))
     == if shown.contains("★★") { "2 of 3 stars" } else { "1 of 3 stars" }
@@ -114,7 +115,7 @@ test "the stars change at 40 and at 80, and not a point sooner" {
 
 // Lays a game's last stone in a new tab, which shares the storage of any others.
 fn finish(record: Record) -> BrowserTab {
-  tab = open_pool(record: first_moves(record, 23))
+  tab = open_pool(first_moves(record, 23))
   play(tab, record.moves[23..])
   tab
 }
@@ -128,20 +129,20 @@ fn listed_bests(tab: BrowserTab) -> List<Text> {
 
 test "a best score belongs to the pool in which it was won, in every tab" {
   set_time_limit(240s)
-  first = finish(chase_39)
+  first = finish(eight_shapes.chase_39)
   expect listed_bests(first) == ["", "", "Your best: 39"]
   expect text_of(first, "#shore") == "The Chase · best 39"
-  expect text_of(finish(islands_0), "#shore") == "Three Islands · best 0"
-  expect text_of(finish(cradle_79), "#shore") == "The Cradle · best 79"
-  expect text_of(finish(islands_40), "#shore") == "Three Islands · best 40"
+  expect text_of(finish(eight_shapes.islands_0), "#shore") == "Three Islands · best 0"
+  expect text_of(finish(eight_shapes.cradle_79), "#shore") == "The Cradle · best 79"
+  expect text_of(finish(eight_shapes.islands_40), "#shore") == "Three Islands · best 40"
   expect listed_bests(first) == ["Your best: 79", "Your best: 40", "Your best: 39"]
   first.reload()
   expect listed_bests(first) == ["Your best: 79", "Your best: 40", "Your best: 39"]
 }
 
 test "a win keeps the best scores that another tab has just saved, before this one hears of them" {
-  tab = open_pool(record: first_moves(chase_39, 23))
+  tab = open_pool(first_moves(eight_shapes.chase_39, 23))
   tab.store(:local, "best", `[["cradle",95],["chase",12]]`, is_heard: false)
-  play(tab, chase_39.moves[23..])
+  play(tab, eight_shapes.chase_39.moves[23..])
   expect listed_bests(tab) == ["Your best: 95", "", "Your best: 39"]
 }

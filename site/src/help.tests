@@ -1,18 +1,18 @@
 import test_tabs { css }
 import ./player { open_pool, play, text_of }
-import ./rules/samples { winning }
+import ./rules/eight_shapes
 
 with test_tabs
 
 test "the coach gives the goal, and leaves after three stones" {
-  tab = open_pool()
+  tab = open_pool(eight_shapes.unplayed)
   expect text_of(tab, ".coach").starts_with("Keep all three crusts alive for 24 tides.")
-  play(tab, winning(3).moves)
+  play(tab, eight_shapes.winning(3).moves)
   expect tab.count(css(".coach")) == 0
 }
 
 test "keys don't reach the game while the rules are open" {
-  tab = open_pool(record: winning(2))
+  tab = open_pool(eight_shapes.winning(2))
   tab.click("How to play")
   expect tab.is_visible("Back to the pool")
   tab.press("u")
@@ -21,7 +21,7 @@ test "keys don't reach the game while the rules are open" {
 }
 
 test "the rules tell of Redo, and list its key" {
-  tab = open_pool()
+  tab = open_pool(eight_shapes.unplayed)
   tab.click("How to play")
   expect tab.has_text(css("dialog p"), "Redo, or Shift+U, brings them back")
   tab.click("All the keys")
@@ -29,7 +29,7 @@ test "the rules tell of Redo, and list its key" {
 }
 
 test "the rules tell of looking ahead, the outlines and the marks, and list their keys" {
-  tab = open_pool()
+  tab = open_pool(eight_shapes.unplayed)
   tab.click("How to play")
   for words in [
     "covers 8 tides", "F and Shift+F", "white outline", "within 4 tides", "heart", "triangle",

@@ -2,15 +2,17 @@ import random
 import test_tabs { BrowserTab, css }
 import ./onlooker { look_at_stone }
 import ./player { aim_at, open_pool, patches, saved_record, tap_site, text_of }
+import ./rules/eight_shapes
 import ./rules/game { Game, Move }
 import ./rules/hint { suggest }
-import ./rules/samples { cradle_79, first_moves, losing, ringed_hole, taken_back_to }
+import ./rules/nine_shapes
+import ./rules/samples { first_moves, taken_back_to }
 import ./rules/shore { Shore }
 
 with test_tabs
 
 test "a stone can be picked, turned, aimed, laid and taken back by keys" {
-  tab = open_pool()
+  tab = open_pool(eight_shapes.unplayed)
   for key in ["enter", "2", "r", "r", "r", "shift+r", "left", "enter", "enter"] { tab.press(key) }
   expect text_of(tab, "#tide") == "1 of 24" and look_at_stone(tab, Hex(-1, 0)) == ".#s##.#"
   tab.press("u")
@@ -19,7 +21,7 @@ test "a stone can be picked, turned, aimed, laid and taken back by keys" {
 }
 
 test "Enter on a button presses it, and doesn't lay the stone" {
-  tab = open_pool()
+  tab = open_pool(eight_shapes.unplayed)
   tab.press("left")
   tab.press_in("Turn", "enter")
   expect text_of(tab, "#tide") == "0 of 24" and tab.is_visible("Lay stone")
@@ -28,13 +30,13 @@ test "Enter on a button presses it, and doesn't lay the stone" {
 }
 
 test "no key plays on once the game is over" {
-  tab = open_pool(record: losing(10))
+  tab = open_pool(eight_shapes.losing(10))
   for key in ["left", "enter", "h", "enter"] { tab.press(key) }
   expect text_of(tab, "#tide") == "10 of 24"
 }
 
 test "a hint aims a stone that helps, and comes back after the mouse has crossed the pool" {
-  tab = open_pool(record: losing(6))
+  tab = open_pool(eight_shapes.losing(6))
   expect text_of(tab, ".outlook p") == "Sea mat would die out in 4 tides!"
   tab.click("Hint")
   aim_at(tab, Hex(3, -1))
@@ -45,7 +47,7 @@ test "a hint aims a stone that helps, and comes back after the mouse has crossed
 }
 
 test "each number picks its own stone, and each arrow aims its own way" {
-  tab = open_pool()
+  tab = open_pool(eight_shapes.unplayed)
   for (number, arrow, site) in [
     (3, "right", Hex(2, 0)), (1, "up", Hex(0, -1)), (2, "down", Hex(-1, 1)),
     (1, "left", Hex(-1, 0)),
@@ -59,10 +61,10 @@ test "each number picks its own stone, and each arrow aims its own way" {
 }
 
 test "a hint lays the suggested stone, turned as suggested" {
-  record = first_moves(cradle_79, 6)
+  record = first_moves(eight_shapes.cradle_79, 6)
   hinted = suggest(record.replay()) else panic("there's no hint")
   expect hinted.slot != 0 and hinted.turns != 0
-  tab = open_pool(record: record)
+  tab = open_pool(record)
   for key in ["h", "enter"] { tab.press(key) }
   expect saved_record(tab).moves == record.moves + [hinted]
 }
@@ -87,11 +89,11 @@ fn routes(open: [Hex], start: Hex) -> Map<Hex, List<Text>> {
 fn reachable(open: [Hex], start: Hex) -> Set<Hex> { Set.of(routes(open, start).keys()) }
 
 test "the arrow keys reach a hole with stones all round it, and every site from every other" {
-  open = open_sites(ringed_hole.replay().pool)
+  open = open_sites(nine_shapes.ringed_hole.replay().pool)
   last_laid = Hex(-3, 1)
   expect open.size == 16
   for start in open + [last_laid] { expect reachable(open, start) == Set.of(open) }
-  tab = open_pool(record: ringed_hole)
+  tab = open_pool(nine_shapes.ringed_hole)
   expect text_of(tab, "#score, #tide") == "36 | 15 of 24"
   for key in routes(open, last_laid)[Hex(1, -1)] + ["enter"] { tab.press(key) }
   expect text_of(tab, ".scoreboard dd") == "40 | 4 | 16 of 24"
@@ -112,7 +114,7 @@ test "the arrow keys can reach every open site" {
 
 test "on any control, Enter that's held does no more to the game than one press" {
   set_time_limit(120s)
-  tab = open_pool(record: taken_back_to(losing(6), 3))
+  tab = open_pool(taken_back_to(eight_shapes.losing(6), 3))
   tab.press("up")
   tab.focus(
     each(
@@ -144,19 +146,19 @@ fn aim_by(tab: BrowserTab, means: Str) {
 
 test "however a stone was aimed, Escape shows the pool as it stands again" {
   set_time_limit(120s)
-  tab = open_pool(record: losing(6))
+  tab = open_pool(eight_shapes.losing(6))
   standing = text_of(tab, ".outlook")
   aim_by(tab, each("arrow", "hint", "mouse", "tap"))
   expect text_of(tab, ".outlook") != standing
   for key in ["escape", "enter"] { tab.press(key) }
-  expect text_of(tab, ".outlook") == standing and saved_record(tab) == losing(6)
+  expect text_of(tab, ".outlook") == standing and saved_record(tab) == eight_shapes.losing(6)
 }
 
 // Without a detail, `fire_event` would imitate a real mouse.
 fn send_bare_click(tab: BrowserTab) { tab.fire_event(css("#pool"), "click", detail: "0") }
 
 test "a click that no pointer made lays the stone that's aimed" {
-  tab = open_pool()
+  tab = open_pool(eight_shapes.unplayed)
   send_bare_click(tab)
   expect text_of(tab, "#tide") == "0 of 24"
   tab.press("left")
@@ -168,7 +170,7 @@ test "however a stone was aimed, a bare click does just what Enter does" {
   set_time_limit(120s)
   means = each("arrow", "hint", "mouse", "tap")
   outcomes = [true, false].map(is_by_enter => {
-    tab = open_pool(record: losing(6))
+    tab = open_pool(eight_shapes.losing(6))
     aim_by(tab, means)
     if is_by_enter { tab.press_in(css("#pool"), "enter") } else { send_bare_click(tab) }
 

@@ -11,11 +11,13 @@ import ./player {
   aim_at, choose_pool, click_site, is_aiming, open_pool, patches, saved_record, tap_site, text_of,
 }
 import ./rules/basin { laid_sites }
+import ./rules/eight_shapes
 import ./rules/forecast { Forecast }
 import ./rules/game { Move, Record }
 import ./rules/hex { Hex }
+import ./rules/nine_shapes
 import ./rules/pool { Pool }
-import ./rules/samples { cradle_106, first_moves, losing, taken_back_to, winning }
+import ./rules/samples { first_moves, taken_back_to }
 import ./rules/shrimp { Corner, shrimp_in }
 import ./rules/stone { places_under }
 
@@ -67,14 +69,14 @@ fn rings(tab: BrowserTab, pool: Pool) -> List<Text> {
 
 test "a tide that's foreseen with a stone aimed is the same once the stone is laid" {
   set_time_limit(240s)
-  foreseen = Forecast(winning(2).replay(), none).pools[4]
-  tab = open_pool(record: winning(1))
+  foreseen = Forecast(eight_shapes.winning(2).replay(), none).pools[4]
+  tab = open_pool(eight_shapes.winning(1))
   tab.set_reduced_motion(true)
   tap_site(tab, Hex(-1, 1))
   expect tab.texts(css(".outlook b")).map(it => it.cut(' ').0).join(" ") == "1 3 1 4 2 8 3 1"
   press_tide(tab, 7)
   expect shown_tide(tab) == 7 and patches(tab) == "9 | 11 | 9"
-  expect shrimp_and_outlines(tab, winning(2)) == (8, 1)
+  expect shrimp_and_outlines(tab, eight_shapes.winning(2)) == (8, 1)
   nook = places_under(Hex(-1, 1)).map(it => look_beside_shrimp(tab, it, shrimp_in(foreseen)))
   expect nook.sorted().join("") == "ccmmmmm"
   expect text_of(tab, ".scoreboard dd") == "1 | 1 | 1 of 24"
@@ -85,11 +87,13 @@ test "a tide that's foreseen with a stone aimed is the same once the stone is la
 
   tab.click("Lay stone")
   expect shown_tide(tab) is none and patches(tab) == "9 | 7 | 8"
-  expect text_of(tab, "#score, #tide") == "2 | 2 of 24" and saved_record(tab) == winning(2)
+  expect text_of(tab, "#score, #tide") == "2 | 2 of 24"
+    and saved_record(tab) == eight_shapes.winning(2)
   wait(1s)
   expect rings(tab, foreseen) != foreseen_rings
   press_tide(tab, 7)
-  expect patches(tab) == "9 | 11 | 9" and shrimp_and_outlines(tab, winning(2)) == (8, 0)
+  expect patches(tab) == "9 | 11 | 9"
+    and shrimp_and_outlines(tab, eight_shapes.winning(2)) == (8, 0)
   expect_patches_drawn(tab, foreseen, laid_sites(foreseen))
   expect shrimp_seen(tab, corners_of(foreseen)) == shrimp_in(foreseen)
   expect rings(tab, foreseen) == foreseen_rings
@@ -98,8 +102,8 @@ test "a tide that's foreseen with a stone aimed is the same once the stone is la
 test "the Triplets are foreseen and laid, and come back through Undo, a reload and Redo" {
   set_time_limit(240s)
   site = Hex(1, 1)
-  laid = Record { ..cradle_106, moves: [Move { slot: 0, turns: 0, site }] }
-  tab = open_pool(record: first_moves(cradle_106, 0))
+  laid = Record { ..nine_shapes.cradle_106, moves: [Move { slot: 0, turns: 0, site }] }
+  tab = open_pool(first_moves(nine_shapes.cradle_106, 0))
   tab.set_reduced_motion(true)
   tap_site(tab, site)
   expect tab.texts(css(".outlook b")).map(it => it.cut(' ').0).join(" ") == "1 1 3 1 5 4 7 4"
@@ -128,18 +132,18 @@ fn expect_triplets_laid(tab: BrowserTab, laid: Record) {
 
 test "F and Shift+F step through the forecast, and leave the waiting moves for Redo" {
   set_time_limit(240s)
-  record = taken_back_to(winning(24), 12)
-  tab = open_pool(record: record)
+  record = taken_back_to(eight_shapes.winning(24), 12)
+  tab = open_pool(record)
   press_times(tab, "f", 9)
   expect shown_tide(tab) == 20 and patches(tab) == "24 | 24 | 39"
-  expect shrimp_and_outlines(tab, winning(13)) == (2, 0)
+  expect shrimp_and_outlines(tab, eight_shapes.winning(13)) == (2, 0)
   tab.press("r")
   aim_at(tab, Hex(-1, 0))
   expect shown_tide(tab) == 20 and patches(tab) == "24 | 34 | 34"
-  expect shrimp_and_outlines(tab, winning(13)).1 == 5
+  expect shrimp_and_outlines(tab, eight_shapes.winning(13)).1 == 5
   press_times(tab, "shift+f", 4)
   expect shown_tide(tab) == 16 and patches(tab) == "29 | 31 | 32"
-  expect shrimp_and_outlines(tab, winning(13)) == (3, 2)
+  expect shrimp_and_outlines(tab, eight_shapes.winning(13)) == (3, 2)
   expect tab.stored(:local, "game") == json.encode(record)
   tab.click("Redo")
   expect shown_tide(tab) is none and patches(tab) == "23 | 37 | 29"
@@ -148,15 +152,15 @@ test "F and Shift+F step through the forecast, and leave the waiting moves for R
 
 test "a short forecast shows its last tide, beside the alarm, until it's long again" {
   set_time_limit(240s)
-  tab = open_pool(record: losing(8))
+  tab = open_pool(eight_shapes.losing(8))
   press_times(tab, "r", 2)
   aim_at(tab, Hex(0, 2))
   press_times(tab, "f", 8)
   expect shown_tide(tab) == 16 and patches(tab) == "49 | 4 | 3"
-  expect shrimp_and_outlines(tab, winning(24)) == (1, 3)
+  expect shrimp_and_outlines(tab, eight_shapes.winning(24)) == (1, 3)
   aim_at(tab, Hex(1, 1))
   expect shown_tide(tab) == 10 and patches(tab).ends_with("| 0")
-  expect shrimp_and_outlines(tab, winning(24)).0 == 0
+  expect shrimp_and_outlines(tab, eight_shapes.winning(24)).0 == 0
   expect text_of(tab, ".alarm") == "Sea mat would die out in 2 tides!"
   expect not tab.bounding_box(css(".alarm")).overlaps(tab.bounding_box(css("#shown-tide")))
   aim_at(tab, Hex(0, 2))
@@ -169,7 +173,7 @@ test "a short forecast shows its last tide, beside the alarm, until it's long ag
 test "in a short forecast, the keys and buttons go by the tide that's shown" {
   set_time_limit(120s)
   (key, afterwards) = each(("f", some(16)), ("shift+f", some(9)), ("", none))
-  tab = open_pool(record: losing(8))
+  tab = open_pool(eight_shapes.losing(8))
   press_times(tab, "r", 2)
   tap_site(tab, Hex(0, 2))
   press_tide(tab, 16)
@@ -181,19 +185,20 @@ test "in a short forecast, the keys and buttons go by the tide that's shown" {
 
 test "looking at tide 24 doesn't end the game, and a reload returns to now" {
   set_time_limit(180s)
-  tab = open_pool(record: winning(22))
+  tab = open_pool(eight_shapes.winning(22))
   expect text_of(tab, ".outlook b") == "7 | 8"
   press_tide(tab, 24)
-  expect patches(tab) == "41 | 49 | 53" and shrimp_and_outlines(tab, winning(22)) == (8, 0)
+  expect patches(tab) == "41 | 49 | 53"
+    and shrimp_and_outlines(tab, eight_shapes.winning(22)) == (8, 0)
   expect text_of(tab, "#shore, #score") == "The Cradle | 65"
   expect tab.count(css(".ending, .stars")) == 0
-  expect tab.stored_keys(:local) == ["game"] and saved_record(tab) == winning(22)
+  expect tab.stored_keys(:local) == ["game"] and saved_record(tab) == eight_shapes.winning(22)
   tab.reload()
   expect shown_tide(tab) is none
 }
 
 test "F does nothing once the game is over" {
-  tab = open_pool(record: each(winning(24), losing(10)))
+  tab = open_pool(each(eight_shapes.winning(24), eight_shapes.losing(10)))
   before = tab.screen()
   for key in ["f", "shift+f", "f"] { tab.press(key) }
   expect tab.screen() == before and tab.is_focused(css(".ending h2"))
@@ -202,7 +207,7 @@ test "F does nothing once the game is over" {
 }
 
 test "Shift+F stops at now, and so does pressing the tide that's shown" {
-  tab = open_pool()
+  tab = open_pool(eight_shapes.unplayed)
   for key in ["f", "shift+f", "shift+f"] { tab.press(key) }
   expect shown_tide(tab) is none
   tab.press("f")
@@ -213,7 +218,7 @@ test "Shift+F stops at now, and so does pressing the tide that's shown" {
 
 test "the view stays ahead through whatever doesn't change the game" {
   set_time_limit(120s)
-  tab = open_pool()
+  tab = open_pool(eight_shapes.unplayed)
   press_tide(tab, 5)
   for key in ["2", "r", "left", "h", "u", "shift+u"] { tab.press(key) }
   for button in ["Slab", "Turn", "Hint", "New pool", "Cancel"] { tab.click(button) }
@@ -223,7 +228,7 @@ test "the view stays ahead through whatever doesn't change the game" {
 
 test "every change to the game returns to now" {
   set_time_limit(180s)
-  tab = open_pool(record: winning(3))
+  tab = open_pool(eight_shapes.winning(3))
   for keys in [["h", "enter"], ["2", "u"], ["2", "shift+u"]] {
     tab.press("f")
     for key in keys { tab.press(key) }
@@ -231,12 +236,12 @@ test "every change to the game returns to now" {
   }
 
   tab.press("f")
-  tab.store(:local, "game", json.encode(winning(5)))
+  tab.store(:local, "game", json.encode(eight_shapes.winning(5)))
   expect shown_tide(tab) is none
 
   // This Undo finds that another tab has already taken every move back.
   tab.press("f")
-  tab.store(:local, "game", json.encode(taken_back_to(winning(5), 0)), is_heard: false)
+  tab.store(:local, "game", json.encode(taken_back_to(eight_shapes.winning(5), 0)), is_heard: false)
   tab.press("u")
   expect shown_tide(tab) is none and text_of(tab, "#tide") == "0 of 24"
   tab.press("f")
@@ -246,9 +251,10 @@ test "every change to the game returns to now" {
 
 test "looking ahead hides the arrows and the blue rings, and keeps the stone's outline" {
   set_time_limit(120s)
-  tab = open_pool(record: winning(2))
+  tab = open_pool(eight_shapes.winning(2))
   tab.set_reduced_motion(true)
-  advances = Forecast(winning(2).replay(), winning(3).moves[2]).next_advances
+  advances =
+    Forecast(eight_shapes.winning(2).replay(), eight_shapes.winning(3).moves[2]).next_advances
   spots = advances.map(it => patch_middle(it.sources[0]).toward(patch_middle(it.place), 0.7))
     + [corner_point(Corner { place: Hex(-1, 2), is_right: true }) + Point(0.0, 12.0)]
   aim_at(tab, Hex(1, 1))
@@ -264,7 +270,7 @@ test "looking ahead hides the arrows and the blue rings, and keeps the stone's o
 
 test "a stone that's laid while looking ahead grows from the pool as it was, and only once" {
   set_time_limit(120s)
-  tab = open_pool()
+  tab = open_pool(eight_shapes.unplayed)
   tab.set_frame_rate(10)
   for key in ["left", "f"] { tab.press(key) }
   wait(200ms)

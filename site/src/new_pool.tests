@@ -1,13 +1,13 @@
 import test_tabs { BrowserTab, css, open_blank_tab, wait }
 import ./onlooker { look_at_stone }
 import ./player { choose_pool, click_site, open_pool, saved_record, text_of }
+import ./rules/eight_shapes
 import ./rules/hex { Hex }
-import ./rules/samples { losing, winning }
 
 with test_tabs
 
 test "choosing a pool starts it, after a warning that can be heeded" {
-  tab = open_pool(record: winning(3))
+  tab = open_pool(eight_shapes.winning(3))
   tab.click("New pool")
   expect tab.is_visible("This ends the game that you're playing.")
   tab.click("Cancel")
@@ -18,10 +18,10 @@ test "choosing a pool starts it, after a warning that can be heeded" {
 }
 
 test "by keyboard the warning comes first, so a second Enter doesn't end the game" {
-  tab = open_pool(record: winning(3))
+  tab = open_pool(eight_shapes.winning(3))
   tab.press_in("New pool", "enter")
   tab.press("enter")
-  expect saved_record(tab) == winning(3) and tab.is_focused(css("dialog .warning"))
+  expect saved_record(tab) == eight_shapes.winning(3) and tab.is_focused(css("dialog .warning"))
   for key in ["tab", "enter"] { tab.press(key) }
   expect text_of(tab, "#shore, #tide") == "The Cradle | 0 of 24"
 }
@@ -35,7 +35,7 @@ fn new_pool_warns(tab: BrowserTab) -> Bool {
 
 test "a lost game gets the warning, and still does while Try again has left its moves waiting" {
   set_time_limit(120s)
-  tab = open_pool(record: losing(10))
+  tab = open_pool(eight_shapes.losing(10))
   expect new_pool_warns(tab)
   tab.click("Try again")
   expect text_of(tab, "#score, #tide, .stones button") == "0 | 0 of 24 | Cove | Neck | Slab"
@@ -46,7 +46,7 @@ test "a lost game gets the warning, and still does while Try again has left its 
 
 test "a win gets no warning until it's undone, and a new pool has no moves waiting" {
   set_time_limit(120s)
-  tab = open_pool(record: winning(24))
+  tab = open_pool(eight_shapes.winning(24))
   expect not new_pool_warns(tab)
   tab.click("Undo")
   expect text_of(tab, "#score, #tide") == "72 | 23 of 24" and new_pool_warns(tab)
@@ -59,7 +59,7 @@ test "today's stones come from the date, and others don't" {
   // The page's clock starts on 1 March 2027, which is day 20878.
   todays = `{"shore":"chase","seed":20878,"moves":[],"waiting":[],"deal":"nine_shapes",`
     + `"hidden":{"moves":[],"waiting":[]}}`
-  tab = open_pool()
+  tab = open_pool(eight_shapes.unplayed)
   choose_pool(tab, :chase)
   expect tab.stored(:local, "game") == todays
   choose_pool(tab, :chase, uses_todays_stones: false)

@@ -2,8 +2,10 @@
 import json { Json }
 import test_tabs { BrowserTab }
 import ./player { choose_pool, open_pool, open_with_saved, patches, play, saved_record, text_of }
+import ./rules/eight_shapes
 import ./rules/game { Move, Record }
-import ./rules/samples { cradle_106, cradle_79, first_moves, taken_back_to }
+import ./rules/nine_shapes
+import ./rules/samples { first_moves, taken_back_to }
 import ./rules/shore { Shore }
 
 with test_tabs
@@ -28,13 +30,14 @@ fn undo_and_redo_in_older_page(tab: BrowserTab) {
 
 test "Undo and Redo in an older page leave a game of nine shapes as it was" {
   set_time_limit(240s)
-  tab = open_pool(record: first_moves(cradle_106, 9))
-  play(tab, cradle_106.moves[9..10])
+  whole = nine_shapes.cradle_106
+  tab = open_pool(first_moves(whole, 9))
+  play(tab, whole.moves[9..10])
   undo_and_redo_in_older_page(tab)
   tab.reload()
   expect text_of(tab, "#score, #tide, .stones button") == "32 | 10 of 24 | Knuckle | Neck | Slab"
   expect patches(tab) == "15 | 19 | 31"
-  play(tab, cradle_106.moves[10..])
+  play(tab, whole.moves[10..])
   undo_and_redo_in_older_page(tab)
   expect text_of(tab, "#shore, #score") == "The Cradle · best 106 | 106"
   expect patches(tab) == "46 | 62 | 33"
@@ -42,20 +45,21 @@ test "Undo and Redo in an older page leave a game of nine shapes as it was" {
 
 test "a stone that's laid in an older page puts that page's game in place of this one" {
   set_time_limit(120s)
-  tab = open_pool(record: first_moves(cradle_106, 9))
-  play(tab, cradle_106.moves[9..10])
-  laid = OlderRecord { shore: :cradle, seed: 20878, moves: cradle_106.moves[..1] }
+  whole = nine_shapes.cradle_106
+  tab = open_pool(first_moves(whole, 9))
+  play(tab, whole.moves[9..10])
+  laid = OlderRecord { shore: :cradle, seed: 20878, moves: whole.moves[..1] }
   tab.store(:local, "game", json.encode(laid))
   expect text_of(tab, "#tide") == "1 of 24"
-  play(tab, cradle_106.moves[1..2])
-  expect saved_record(tab) == Record { ..first_moves(cradle_106, 2), deal: :eight_shapes }
+  play(tab, whole.moves[1..2])
+  expect saved_record(tab) == Record { ..first_moves(whole, 2), deal: :eight_shapes }
 }
 
 test "what an earlier page saved opens as it was, and stays so through Undo, Redo and a reload" {
   set_time_limit(120s)
   (deal, shown) =
     each((`,"deal":"nine_shapes"`, "32 | Knuckle | Neck | Slab"), ("", "42 | Slab | Neck | Slab"))
-  moves = json.encode(cradle_106.moves[..10])
+  moves = json.encode(nine_shapes.cradle_106.moves[..10])
   tab = open_with_saved(`{"shore":"cradle","seed":20878,"waiting":[],"moves":` + "{moves}{deal}}")
   tab.store(:local, "best", `[["cradle",150],["islands",120],["chase",70]]`)
   expect text_of(tab, "#score, .stones button") == shown
@@ -80,10 +84,10 @@ fn make(tab: BrowserTab, change: Change) {
 
 test "however a game is saved, an older page finds its moves only if it has eight shapes" {
   set_time_limit(120s)
-  whole = each(cradle_79, cradle_106)
+  whole = each(eight_shapes.cradle_79, nine_shapes.cradle_106)
   change = Change.all[each(0..Change.all.size)]
   before = if change == :try_again { whole } else { taken_back_to(whole, 2) }
-  tab = open_pool(record: before)
+  tab = open_pool(before)
   make(tab, change)
   saved = saved_record(tab)
   expect saved != before

@@ -9,10 +9,7 @@ import ./rules/hex { Hex }
 import ./rules/save { read_save }
 import ./rules/shore { Shore }
 
-pub fn open_pool(
-  record: Record = Record { shore: :cradle, seed: 1 },
-  has_touch_screen: Bool = false,
-) -> BrowserTab {
+pub fn open_pool(record: Record, has_touch_screen: Bool = false) -> BrowserTab {
   open_with_saved(json.encode(record), has_touch_screen: has_touch_screen)
 }
 

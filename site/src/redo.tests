@@ -6,15 +6,16 @@ import ./player {
   aim_at, click_site, is_aiming, open_pool, open_with_saved, patches, play, saved_record, tap_site,
   text_of,
 }
+import ./rules/eight_shapes
 import ./rules/hex { Hex }
-import ./rules/samples { first_moves, losing, taken_back_to, winning }
+import ./rules/samples { first_moves, taken_back_to }
 
 with test_tabs
 
 test "a game saved before there was Redo can be undone by a held U, reloaded and redone" {
   set_time_limit(120s)
   tab = open_with_saved(
-    `{"shore":"cradle","seed":1,"moves":` + json.encode(winning(12).moves) + "}"
+    `{"shore":"cradle","seed":1,"moves":` + json.encode(eight_shapes.winning(12).moves) + "}"
   )
   expect text_of(tab, "#score") == "39" and tab.is_disabled("Redo")
   tab.key_down("u")
@@ -29,7 +30,7 @@ test "a game saved before there was Redo can be undone by a held U, reloaded and
 
 test "Redo ignores what's picked, turned and aimed, and leaves nothing aimed" {
   set_time_limit(120s)
-  tab = open_pool(record: winning(12))
+  tab = open_pool(eight_shapes.winning(12))
   for _ in 0..2 { tab.press("u") }
   expect text_of(tab, "#score, #tide") == "34 | 10 of 24"
   for key in ["h", "3", "r"] { tab.press(key) }
@@ -38,43 +39,43 @@ test "Redo ignores what's picked, turned and aimed, and leaves nothing aimed" {
   expect text_of(tab, "#score, #tide") == "36 | 11 of 24" and patches(tab) == "16 | 29 | 31"
   expect text_of(tab, ".stones button") == "Nook | Neck | Neck"
   expect not tab.is_visible("Lay stone") and not is_aiming(tab)
-  play(tab, winning(12).moves[11..])
-  expect text_of(tab, "#score") == "39" and saved_record(tab) == winning(12)
+  play(tab, eight_shapes.winning(12).moves[11..])
+  expect text_of(tab, "#score") == "39" and saved_record(tab) == eight_shapes.winning(12)
 }
 
 test "aiming by mouse or finger, or a click that lays nothing, leaves the moves waiting" {
   set_time_limit(120s)
-  tab = open_pool(record: taken_back_to(winning(2), 0))
+  tab = open_pool(taken_back_to(eight_shapes.winning(2), 0))
   click_site(tab, Hex(0, 0))
   tap_site(tab, Hex(2, 0))
   aim_at(tab, Hex(-1, 0))
   expect is_aiming(tab)
   tab.press("shift+u")
-  expect saved_record(tab) == taken_back_to(winning(2), 1) and not is_aiming(tab)
+  expect saved_record(tab) == taken_back_to(eight_shapes.winning(2), 1) and not is_aiming(tab)
 }
 
 test "laying a stone by hand drops the waiting moves, even if it's the same move" {
   set_time_limit(120s)
-  tab = open_pool(record: winning(12))
+  tab = open_pool(eight_shapes.winning(12))
   for _ in 0..3 { tab.click("Undo") }
 
   // Undo has left the tenth stone picked and turned.
-  click_site(tab, winning(12).moves[9].site)
+  click_site(tab, eight_shapes.winning(12).moves[9].site)
   expect text_of(tab, "#score, #tide") == "34 | 10 of 24" and tab.is_disabled("Redo")
   tab.reload()
-  expect tab.is_disabled("Redo") and saved_record(tab) == winning(10)
+  expect tab.is_disabled("Redo") and saved_record(tab) == eight_shapes.winning(10)
 }
 
 test "a win that's waiting sets no best score until it's redone" {
   set_time_limit(120s)
-  tab = open_pool(record: taken_back_to(winning(24), 23))
+  tab = open_pool(taken_back_to(eight_shapes.winning(24), 23))
   expect text_of(tab, "#shore, #score") == "The Cradle | 72"
   tab.click("Redo")
   expect text_of(tab, "#shore, #score") == "The Cradle · best 80 | 80" and tab.is_disabled("Redo")
 }
 
 test "the keys still work once the button that was pressed is disabled" {
-  tab = open_pool(record: winning(1))
+  tab = open_pool(eight_shapes.winning(1))
   tab.click("Undo")
   tab.press("shift+u")
   expect text_of(tab, "#tide") == "1 of 24"
@@ -91,8 +92,8 @@ test "with nothing to undo or redo, the keys don't save today's deal for tomorro
 
 test "no run of Undo, Redo, Try again and reloads loses a move, in either of two tabs" {
   set_time_limit(240s)
-  whole = losing(10)
-  tabs = [0, 1].map(_ => open_pool(record: whole))
+  whole = eight_shapes.losing(10)
+  tabs = [0, 1].map(_ => open_pool(whole))
   var rng = random.new(each(1, 2)), tide = 10, has_tried_again = false
   for _ in 0..30 {
     tab = tabs[rng.below(2)]
@@ -123,17 +124,17 @@ test "no run of Undo, Redo, Try again and reloads loses a move, in either of two
 
 test "Undo and Redo keep a move that another tab has just saved, before this one hears of it" {
   (button, tide) = each(("Undo", 1), ("Redo", 3))
-  tab = open_pool(record: taken_back_to(winning(3), 2))
-  tab.store(:local, "game", json.encode(taken_back_to(winning(4), 2)), is_heard: false)
+  tab = open_pool(taken_back_to(eight_shapes.winning(3), 2))
+  tab.store(:local, "game", json.encode(taken_back_to(eight_shapes.winning(4), 2)), is_heard: false)
   tab.click(button)
-  expect saved_record(tab) == taken_back_to(winning(4), tide)
+  expect saved_record(tab) == taken_back_to(eight_shapes.winning(4), tide)
 }
 
 test "Undo and Redo work when the browser has no room to save" {
   set_time_limit(120s)
-  tab = open_pool()
+  tab = open_pool(eight_shapes.unplayed)
   tab.set_storage_full(true)
-  play(tab, winning(3).moves)
+  play(tab, eight_shapes.winning(3).moves)
   for key in ["u", "u", "shift+u"] { tab.press(key) }
   expect text_of(tab, "#tide") == "2 of 24" and tab.is_enabled("Redo")
 }

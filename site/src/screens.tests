@@ -5,9 +5,11 @@ import ./art/layout { patch_middle, site_middle, site_outline }
 import ./art/point { Point }
 import ./player { open_pool, pixel_in, pixel_of, text_of }
 import ./rules/basin { sites }
+import ./rules/eight_shapes
 import ./rules/game { Record }
 import ./rules/hex { Hex }
-import ./rules/samples { cradle_106, first_moves, islands_40, losing, three_triplets, winning }
+import ./rules/nine_shapes
+import ./rules/samples { first_moves }
 import ./rules/stone { places_under }
 
 with test_tabs
@@ -18,7 +20,7 @@ const screens = [
 ]
 
 fn open_on(screen: (Int, Int), record: Record) -> BrowserTab {
-  tab = open_pool(record: record)
+  tab = open_pool(record)
   tab.resize(screen.0, screen.1)
   tab
 }
@@ -30,7 +32,7 @@ fn is_within(inner: BoundingBox, outer: BoundingBox) -> Bool {
 
 test "on every screen, the warning is in sight along with whichever pool is about to be chosen" {
   set_time_limit(120s)
-  tab = open_on(screens[each(0..screens.size)], winning(20))
+  tab = open_on(screens[each(0..screens.size)], eight_shapes.winning(20))
   tab.click("New pool")
   for row in [1, 2, 3, 2, 1] {
     choice = css(".shores button:nth-child({row})")
@@ -43,7 +45,7 @@ test "on every screen, the warning is in sight along with whichever pool is abou
 
 test "the alarm leaves the middle of every patch in sight" {
   set_time_limit(120s)
-  tab = open_on(screens[each(0..screens.size)], losing(7))
+  tab = open_on(screens[each(0..screens.size)], eight_shapes.losing(7))
   middles = sites.flat_map(site => places_under(site).map(patch_middle))
   highest = middles.min_by(it => it.y) else panic("the basin is empty")
   alarm = tab.bounding_box(css(".alarm"))
@@ -52,7 +54,7 @@ test "the alarm leaves the middle of every patch in sight" {
 
 test "the footer never hides the button that has the focus" {
   set_time_limit(120s)
-  tab = open_on(screens[each(0..screens.size)], losing(10))
+  tab = open_on(screens[each(0..screens.size)], eight_shapes.losing(10))
   tab.focus(css("#pool"))
   tab.press("tab")
   while not tab.is_focused("How to play") {
@@ -64,14 +66,14 @@ test "the footer never hides the button that has the focus" {
 test "the page can't be scrolled past its end" {
   set_time_limit(120s)
   screen = screens[each(0..screens.size)]
-  tab = open_on(screen, losing(7))
+  tab = open_on(screen, eight_shapes.losing(7))
   tab.scroll_by(css("#pool"), 0.0, 2000.0)
   page = tab.bounding_box(css("main"))
   expect (page.y + page.height).round() >= F64(screen.1)
 }
 
 test "a small phone on its side shows the whole pool and the hand" {
-  tab = open_on((667, 375), winning(12))
+  tab = open_on((667, 375), eight_shapes.winning(12))
   window = BoundingBox { x: 0.0, y: 0.0, width: 667.0, height: 375.0 }
   expect is_within(tab.bounding_box(css("#pool")), window)
   expect is_within(tab.bounding_box(css(".hand")), window)
@@ -118,7 +120,7 @@ fn expect_in_sight(tab: BrowserTab, target: Str, width: Int, height: Int) {
 test "a phone on its side shows all that it takes to follow a hint, and to look ahead" {
   set_time_limit(120s)
   (width, height) = each((640, 360), (667, 375), (760, 360), (844, 390))
-  tab = open_pool(record: winning(12), has_touch_screen: each(false, true))
+  tab = open_pool(eight_shapes.winning(12), has_touch_screen: each(false, true))
   tab.resize(width, height)
   tab.click("Hint")
   expect_a_move_needs_no_scrolling(tab, width, height)
@@ -144,10 +146,10 @@ test "a phone shows the Triplets' crevices and their whole name, even in a hand 
   set_time_limit(240s)
   (width, height) = each((640, 360), (360, 640))
   (record, names) = each(
-    (first_moves(cradle_106, 0), "Triplets | Knuckle | Slab"),
-    (three_triplets, "Triplets | Triplets | Triplets"),
+    (first_moves(nine_shapes.cradle_106, 0), "Triplets | Knuckle | Slab"),
+    (nine_shapes.three_triplets, "Triplets | Triplets | Triplets"),
   )
-  tab = open_pool(record: record, has_touch_screen: true)
+  tab = open_pool(record, has_touch_screen: true)
   tab.press("down")
   expect_a_move_needs_no_scrolling(tab, width, height)
   expect text_of(tab, ".stones button") == names and first_picture(tab) == ".o.o.o."
@@ -160,7 +162,7 @@ test "a phone shows the Triplets' crevices and their whole name, even in a hand 
 
 test "a move still needs no scrolling after an ending or a dialog" {
   set_time_limit(120s)
-  tab = open_pool(record: losing(10), has_touch_screen: true)
+  tab = open_pool(eight_shapes.losing(10), has_touch_screen: true)
   tab.resize(640, 360)
   tab.scroll_by(css(".panel"), 0.0, 150.0)
   tab.click(each("Undo", "Try again"))
@@ -188,7 +190,9 @@ fn wide_windows() -> List<(Int, Int)> {
 
 test "any wide window shows all that a move takes, along with a tip, an alarm or a best score" {
   set_time_limit(240s)
-  tab = open_pool(record: each(winning(0), first_moves(islands_40, 1), losing(9)))
+  tab = open_pool(
+    each(eight_shapes.unplayed, first_moves(eight_shapes.islands_40, 1), eight_shapes.losing(9))
+  )
   tab.store(:local, "best", `[["islands",140]]`)
   for key in ["up", "f"] { tab.press(key) }
   expect tab.is_visible(css(".coach"))
@@ -197,7 +201,7 @@ test "any wide window shows all that a move takes, along with a tip, an alarm or
 
 test "any wide window shows all four of an ending's buttons" {
   set_time_limit(240s)
-  tab = open_pool(record: each(winning(24), losing(10)), has_touch_screen: true)
+  tab = open_pool(each(eight_shapes.winning(24), eight_shapes.losing(10)), has_touch_screen: true)
   tab.store(:local, "best", `[["cradle",140]]`)
   expect tab.count(css(".ending button")) == 4
   for (width, height) in wide_windows() + [(667, 375), (844, 390)] {
@@ -208,7 +212,7 @@ test "any wide window shows all four of an ending's buttons" {
 
 test "an upright phone shows the pool, the hand and the eight tides together" {
   set_time_limit(240s)
-  tab = open_pool(record: first_moves(islands_40, 12), has_touch_screen: true)
+  tab = open_pool(first_moves(eight_shapes.islands_40, 12), has_touch_screen: true)
   tab.store(:local, "best", `[["islands",140]]`)
   for key in ["up", "f"] { tab.press(key) }
   expect tab.count(css(".outlook button")) == 8
@@ -220,7 +224,7 @@ test "an upright phone shows the pool, the hand and the eight tides together" {
 
 test "the alarm, the tide that's shown and Lay stone hide neither each other nor any site's marks" {
   set_time_limit(240s)
-  tab = open_pool(record: losing(8), has_touch_screen: true)
+  tab = open_pool(eight_shapes.losing(8), has_touch_screen: true)
   for key in ["up", "f", "f"] { tab.press(key) }
   for (width, height) in wide_windows() + [(360, 640), (390, 664)] {
     tab.resize(width, height)
@@ -238,7 +242,7 @@ test "the alarm, the tide that's shown and Lay stone hide neither each other nor
 test "a laptop shows the whole field guide" {
   set_time_limit(120s)
   tab = open_pool(
-    record: each(winning(0), winning(24), losing(10)),
+    each(eight_shapes.unplayed, eight_shapes.winning(24), eight_shapes.losing(10)),
     has_touch_screen: each(false, true),
   )
   tab.store(:local, "best", `[["cradle",140]]`)

@@ -4,8 +4,8 @@ import ./art/layout { site_middle }
 import ./art/point { Point }
 import ./onlooker { colors_at }
 import ./player { aim_at, open_pool, play, saved_record, text_of }
+import ./rules/eight_shapes
 import ./rules/hex { Hex }
-import ./rules/samples { chase_5, losing, winning }
 
 with test_tabs
 
@@ -28,7 +28,7 @@ const three_sites = [Hex(-1, 1), Hex(1, 1), Hex(0, 2)]
 
 test "the marks follow the stone as it's turned, and as another is picked" {
   set_time_limit(120s)
-  tab = open_pool()
+  tab = open_pool(eight_shapes.unplayed)
   expect text_of(tab, ".outlook b") == "1 | 1 | 3 | 1 | 3 | 1 | 3 | 3"
   expect marks_seen(tab, three_sites) == ["gain", "gain", ""]
   for _ in 0..2 { tab.click("Turn") }
@@ -38,15 +38,15 @@ test "the marks follow the stone as it's turned, and as another is picked" {
 }
 
 test "a rescue shows with a number or without" {
-  tab = open_pool(record: losing(5))
+  tab = open_pool(eight_shapes.losing(5))
   expect marks_seen(tab, three_sites) == ["", "", ""]
-  play(tab, losing(6).moves[5..])
+  play(tab, eight_shapes.losing(6).moves[5..])
   tab.press("1")
   expect marks_seen(tab, three_sites) == ["gain", "rescue", "rescue gain"]
 }
 
 test "aiming at a danger raises the alarm" {
-  tab = open_pool(record: chase_5)
+  tab = open_pool(eight_shapes.chase_5)
   expect marks_seen(tab, [Hex(2, 0), Hex(1, 1), Hex(0, 1)]) == ["gain", "gain", "danger"]
   expect tab.count(css(".alarm")) == 0
   aim_at(tab, Hex(0, 1))
@@ -55,7 +55,7 @@ test "aiming at a danger raises the alarm" {
 
 test "the marks stay while looking ahead, except under the aimed stone" {
   set_time_limit(120s)
-  tab = open_pool(record: losing(6))
+  tab = open_pool(eight_shapes.losing(6))
   tab.press("f")
   expect marks_seen(tab, three_sites) == ["gain", "rescue", "rescue gain"]
   aim_at(tab, Hex(0, 2))
@@ -66,7 +66,7 @@ test "the marks stay while looking ahead, except under the aimed stone" {
 
 test "M and the switch turn the marks off and on, and the browser keeps the choice" {
   set_time_limit(120s)
-  tab = open_pool()
+  tab = open_pool(eight_shapes.unplayed)
   expect tab.is_checked("Marks")
   tab.press("m")
   tab.reload()
@@ -75,12 +75,12 @@ test "M and the switch turn the marks off and on, and the browser keeps the choi
   tab.reload()
   expect marks_seen(tab, three_sites) == ["gain", "gain", ""] and tab.is_checked("Marks")
   tab.press_in("Marks", "m")
-  expect not tab.is_checked("Marks") and saved_record(tab) == winning(0)
+  expect not tab.is_checked("Marks") and saved_record(tab) == eight_shapes.unplayed
 }
 
 test "another tab shares the choice, and goes on looking ahead" {
   set_time_limit(120s)
-  (tab, other) = (open_pool(), open_pool())
+  (tab, other) = (open_pool(eight_shapes.unplayed), open_pool(eight_shapes.unplayed))
   tab.press("f")
   other.press("m")
   expect not tab.is_checked("Marks") and text_of(tab, "#shown-tide") == "Looking ahead to tide 1"

@@ -4,20 +4,27 @@ import ./art/layout { site_middle }
 import ./onlooker { color_at, corners_of, expect_patches_drawn, shrimp_seen }
 import ./player { open_pool, play }
 import ./rules/basin { has_stone, sites }
+import ./rules/eight_shapes
 import ./rules/marks { Mark, marks_for }
-import ./rules/samples { chase_39, cradle_79, first_moves, islands_40, losing, winning }
+import ./rules/samples { first_moves }
 import ./rules/shrimp { shrimp_in }
 
 with test_tabs
 
 // Between them, these have a stone on every site.
-const full_games = [winning(24), cradle_79, islands_40, chase_39]
+const full_games = [
+  eight_shapes.winning(24),
+  eight_shapes.cradle_79,
+  eight_shapes.islands_40,
+  eight_shapes.chase_39,
+]
 
 test "in each pool, shrimp are drawn at exactly the corners where three species meet" {
   set_time_limit(180s)
-  (record, count) = each((winning(24), 8), (islands_40, 5), (chase_39, 7))
+  (record, count) =
+    each((eight_shapes.winning(24), 8), (eight_shapes.islands_40, 5), (eight_shapes.chase_39, 7))
   pool = record.replay().pool
-  tab = open_pool(record: record)
+  tab = open_pool(record)
   wait(1s)
   seen = shrimp_seen(tab, corners_of(pool))
   expect seen == shrimp_in(pool) and seen.size == count
@@ -25,13 +32,13 @@ test "in each pool, shrimp are drawn at exactly the corners where three species 
 
 test "the shrimp keep up with a tide, an Undo and a change of screen" {
   set_time_limit(180s)
-  (before, after) = (winning(6).replay().pool, winning(7).replay().pool)
+  (before, after) = (eight_shapes.winning(6).replay().pool, eight_shapes.winning(7).replay().pool)
   corners = corners_of(after)
   expect not shrimp_in(before).difference(shrimp_in(after)).is_empty()
-  tab = open_pool(record: winning(6))
+  tab = open_pool(eight_shapes.winning(6))
   tab.set_frame_rate(10)
   wait(200ms)
-  play(tab, winning(7).moves[6..])
+  play(tab, eight_shapes.winning(7).moves[6..])
 
   // By now the old ones have left and the new ones have come, and no "+1" hides any.
   wait(800ms)
@@ -51,17 +58,21 @@ test "every site in the basin is drawn patch for patch" {
   expect sites.all(site => full_games.any(it => it.moves.any(move => move.site == site)))
   record = full_games[each(0..full_games.size)]
   pool = record.replay().pool
-  tab = open_pool(record: record)
+  tab = open_pool(record)
   wait(1s)
   expect_patches_drawn(tab, pool, sites)
 }
 
 test "a + is drawn on exactly the sites where a stone may go, unless a mark takes its place" {
   set_time_limit(120s)
-  record = each(first_moves(islands_40, 0), first_moves(chase_39, 12), losing(10))
+  record = each(
+    first_moves(eight_shapes.islands_40, 0),
+    first_moves(eight_shapes.chase_39, 12),
+    eight_shapes.losing(10),
+  )
   game = record.replay()
   (marks, are_off) = (marks_for(game, 0, 0), each(false, true))
-  tab = open_pool(record: record)
+  tab = open_pool(record)
   if are_off { tab.press("m") }
   wait(1s)
   for site in sites.filter(it => not has_stone(game.pool, it)) {

@@ -1,13 +1,13 @@
 import test_tabs { wait }
 import ./onlooker { look_at }
 import ./player { open_pool, saved_record, text_of }
+import ./rules/eight_shapes
 import ./rules/hex { Hex }
-import ./rules/samples { islands_40, losing }
 
 with test_tabs
 
 test "a finished game plays again from its start, and stops at its end" {
-  tab = open_pool(record: losing(10))
+  tab = open_pool(eight_shapes.losing(10))
   tab.click("Watch it grow")
   expect text_of(tab, ".scoreboard dd") == "0 | 1 | 0 of 24"
   wait(3s)
@@ -19,7 +19,7 @@ test "a finished game plays again from its start, and stops at its end" {
 
 test "whatever interrupts it leaves the real game showing" {
   (button, tides) = each(("Stop watching", 10), ("Undo", 9), ("Try again", 0))
-  tab = open_pool(record: losing(10))
+  tab = open_pool(eight_shapes.losing(10))
   tab.click("Watch it grow")
   wait(1s)
   tab.click(button)
@@ -29,8 +29,9 @@ test "whatever interrupts it leaves the real game showing" {
 
 test "it shows the pool and the deal that were played, and leaves the save alone" {
   set_time_limit(120s)
-  tab = open_pool(record: islands_40)
+  tab = open_pool(eight_shapes.islands_40)
   tab.click("Watch it grow")
   wait(13s)
-  expect text_of(tab, ".scoreboard dd") == "10 | 5 | 14 of 24" and saved_record(tab) == islands_40
+  expect text_of(tab, ".scoreboard dd") == "10 | 5 | 14 of 24"
+    and saved_record(tab) == eight_shapes.islands_40
 }

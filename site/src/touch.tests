@@ -4,8 +4,8 @@ import test_tabs { BrowserTab, css, open_blank_tab }
 import ./art/layout { site_middle }
 import ./onlooker { look_at_stone }
 import ./player { button_for, is_aiming, pixel_of, tap_site, text_of }
+import ./rules/eight_shapes
 import ./rules/hex { Hex }
-import ./rules/samples { winning }
 
 with test_tabs
 
@@ -17,7 +17,7 @@ fn open_on_a_phone() -> BrowserTab {
   tab.add_touch_screen()
   tab.resize(390, 800, pixel_ratio: 2.0)
   tab.set_frame_rate(2)
-  tab.store(:local, "game", json.encode(winning(0)))
+  tab.store(:local, "game", json.encode(eight_shapes.unplayed))
   tab.visit("/")
   tab
 }

@@ -3,8 +3,10 @@ import json
 import test_tabs { BoundingBox, BrowserTab, css, open_blank_tab, role }
 import ./art/layout { site_middle }
 import ./player { choose_pool, click_site, pixel_of, text_of }
+import ./rules/eight_shapes
 import ./rules/hex { Hex }
-import ./rules/samples { cradle_106, first_moves, losing, taken_back_to }
+import ./rules/nine_shapes
+import ./rules/samples { first_moves, taken_back_to }
 import ./rules/save { write_save }
 
 with test_tabs
@@ -34,7 +36,7 @@ fn messages(tab: BrowserTab) -> Text { tab.texts(role(:alert)).join("") }
 test "a game that's cut short is told of in sight, until a stone is laid" {
   set_time_limit(120s)
   (width, height) = each((1366, 768), (640, 360), (360, 640))
-  game = cut_short(json.encode(first_moves(cradle_106, 12)))
+  game = cut_short(json.encode(first_moves(nine_shapes.cradle_106, 12)))
   tab = open_with(game, good_bests, size: (width, height))
   expect text_of(tab, "#shore, #tide") == "The Cradle · best 150 | 0 of 24"
   expect messages(tab) == of_the_game
@@ -47,7 +49,7 @@ test "a game that's cut short is told of in sight, until a stone is laid" {
 }
 
 test "one damaged best score is told of, and the game isn't blamed" {
-  tab = open_with(json.encode(first_moves(cradle_106, 23)), damaged_bests)
+  tab = open_with(json.encode(first_moves(nine_shapes.cradle_106, 23)), damaged_bests)
   expect text_of(tab, "#score, #tide") == "100 | 23 of 24" and messages(tab) == of_the_bests
 }
 
@@ -60,12 +62,12 @@ table message_for(is_game_damaged: Bool, are_bests_damaged: Bool) -> Str {
 
 test "whatever is saved, the page names just what it couldn't read" {
   set_time_limit(240s)
-  nine = write_save(first_moves(cradle_106, 2))
+  nine = write_save(first_moves(nine_shapes.cradle_106, 2))
   sound_games: List<Text?> = [
     none,
     nine,
-    json.encode(first_moves(cradle_106, 2)),
-    json.encode(losing(2)),
+    json.encode(first_moves(nine_shapes.cradle_106, 2)),
+    json.encode(eight_shapes.losing(2)),
   ]
   damaged_games: List<Text?> = ["", "null", cut_short(nine), nine.replace(`"slot":0`, `"slot":3`)]
   sound_bests: List<Text?> = [none, "[]", good_bests]
@@ -91,7 +93,7 @@ test "the message stays until a stone is laid or a pool is chosen, even with no 
 }
 
 test "a stone that Redo lays ends the message too, and Undo doesn't bring it back" {
-  tab = open_with(json.encode(taken_back_to(cradle_106, 2)), damaged_bests)
+  tab = open_with(json.encode(taken_back_to(nine_shapes.cradle_106, 2)), damaged_bests)
   tab.click("Undo")
   expect messages(tab) == of_the_bests
   for button in ["Redo", "Undo"] {
@@ -103,10 +105,11 @@ test "a stone that Redo lays ends the message too, and Undo doesn't bring it bac
 test "the message hides neither the alarm nor the middle of any site, and shows at an ending too" {
   set_time_limit(120s)
   size = each((1366, 768), (640, 360), (360, 640))
-  tab = open_with(json.encode(losing(7)), damaged_bests, size: size)
+  tab = open_with(json.encode(eight_shapes.losing(7)), damaged_bests, size: size)
   expect messages(tab) == of_the_bests
   (message, alarm) = (tab.bounding_box(role(:alert)), tab.bounding_box(css(".alarm")))
   top_row = tab.bounding_box(css("#pool")).y + pixel_of(tab, site_middle(Hex(0, -3))).y
   expect message.y + message.height <= alarm.y and alarm.y + alarm.height < top_row
-  expect messages(open_with(json.encode(losing(10)), damaged_bests, size: size)) == of_the_bests
+  expect messages(open_with(json.encode(eight_shapes.losing(10)), damaged_bests, size: size))
+    == of_the_bests
 }

@@ -7,8 +7,8 @@ import ./glimpse { glimpse_of }
 import ./hex { Hex }
 import ./marks { marks_for }
 import ./model { Cell, Model, Spot }
+import ./nine_shapes
 import ./pool { Pool }
-import ./samples { cradle_106 }
 import ./shore { Shore }
 import ./species { Species }
 
@@ -74,13 +74,13 @@ test "in every pool and deal, any moves do just what they do in the model" (seed
 }
 
 test "the sample game with nine shapes does just what it does in the model" {
-  var model = Model("cradle", "nine_shapes", cradle_106.seed)
-  for move in cradle_106.moves {
+  var model = Model("cradle", "nine_shapes", nine_shapes.cradle_106.seed)
+  for move in nine_shapes.cradle_106.moves {
     model = with_laid(model, move)
     model.bring_tide()
   }
 
-  expect_the_same(cradle_106.replay(), model)
+  expect_the_same(nine_shapes.cradle_106.replay(), model)
 }
 
 fn expect_it_comes_true(forecast: Forecast, take model: Model) {

@@ -43,5 +43,5 @@ test "any game ends by its last tide, and always has a move until then" (
 
 test "a damaged record is played as far as its first bad move" {
   moves: List<Move> = [move_to(-1, 0), move_to(-1, 0), move_to(-2, 0)]
-  expect Record { shore: :cradle, seed: 1, moves }.replay().tides() == 1
+  expect Record { shore: :cradle, deal: :eight_shapes, seed: 1, moves }.replay().tides() == 1
 }

@@ -1,5 +1,6 @@
 import ./deal { Deal }
-import ./samples { losing, three_triplets }
+import ./eight_shapes
+import ./nine_shapes
 import ./shore { Shore }
 
 test "following the hints keeps each pool alive, and earns a second star" {
@@ -11,7 +12,7 @@ test "following the hints keeps each pool alive, and earns a second star" {
 }
 
 test "a hint saves a crust that would otherwise die" {
-  game = losing(6).replay()
+  game = eight_shapes.losing(6).replay()
   expect Forecast(game, none).doomed == [:sea_mat]
   expect Forecast(game, suggest(game)).doomed.is_empty()
 }
@@ -25,7 +26,7 @@ test "the hints are those that a forecast of four tides gave" {
 }
 
 test "a hint tries the Triplets both ways round, at every site" {
-  game = three_triplets.replay()
+  game = nine_shapes.three_triplets.replay()
   expect game.hand == [:triplets, :triplets, :triplets]
   open = open_sites(game.pool)
   expect distinct_moves(game)

@@ -1,9 +1,17 @@
 import json
+import ./eight_shapes
 import ./hex { Hex }
-import ./samples { chase_39, cradle_106, first_moves, islands_40, losing, taken_back_to, winning }
+import ./nine_shapes
+import ./samples { first_moves, taken_back_to }
 
 test "Undo and then Redo gives back the same game, at every tide" {
-  whole = each(winning(24), losing(10), islands_40, chase_39, cradle_106)
+  whole = each(
+    eight_shapes.winning(24),
+    eight_shapes.losing(10),
+    eight_shapes.islands_40,
+    eight_shapes.chase_39,
+    nine_shapes.cradle_106,
+  )
   var record = copy whole
   for tide in reverse 0..whole.moves.size {
     before = record.replay()
@@ -19,7 +27,7 @@ type Step = undo | redo | try_again | reload
 
 test "no run of steps loses a move, or changes their order" (steps: List<Step>) {
   set_time_limit(120s)
-  whole = winning(3)
+  whole = eight_shapes.winning(3)
   var record = copy whole, tide = 3
   for step in steps {
     match step {
@@ -43,16 +51,19 @@ test "no run of steps loses a move, or changes their order" (steps: List<Step>) 
 }
 
 test "a new move drops the waiting ones, even if it's the first of them" {
-  expect with_new_move(taken_back_to(winning(12), 9), winning(12).moves[9]) == winning(10)
+  expect with_new_move(
+    taken_back_to(eight_shapes.winning(12), 9),
+    eight_shapes.winning(12).moves[9],
+  ) == eight_shapes.winning(10)
 }
 
 test "a damaged record is redone only as far as its first bad move" {
-  var damaged = winning(4)
+  var damaged = eight_shapes.winning(4)
   damaged.moves[2].site = Hex(9, 9)
   var record = taken_back_to(damaged, each(2..=4))
   expect next_move(record) is none
   expect undo(edit record) == damaged.moves[1]
   expect redo(edit record) == damaged.moves[1]
   expect redo(edit record) is none
-  expect with_new_move(record, winning(3).moves[2]) == winning(3)
+  expect with_new_move(record, eight_shapes.winning(3).moves[2]) == eight_shapes.winning(3)
 }

@@ -1,5 +1,5 @@
+import ./eight_shapes
 import ./game { Record }
-import ./samples { chase_5, losing, winning }
 
 // The sites that aren't plain, row by row.
 fn marked(record: Record, turns: Turns = 0, slot: Slot = 0) -> List<(Hex, Int, Omen?)> {
@@ -12,10 +12,10 @@ fn marked(record: Record, turns: Turns = 0, slot: Slot = 0) -> List<(Hex, Int, O
 }
 
 test "a site's gain depends on how the stone is turned" {
-  expect marks_for(winning(0).replay(), 0, 0).size == 9
-  expect marked(winning(0)) == [(Hex(-1, 1), 3, none), (Hex(1, 1), 4, none)]
-  expect marked(winning(0), turns: 2) == [(Hex(-1, 1), 4, none), (Hex(1, 1), -3, none)]
-  expect marked(winning(1)).has((Hex(-1, 1), 8, none))
+  expect marks_for(eight_shapes.unplayed.replay(), 0, 0).size == 9
+  expect marked(eight_shapes.unplayed) == [(Hex(-1, 1), 3, none), (Hex(1, 1), 4, none)]
+  expect marked(eight_shapes.unplayed, turns: 2) == [(Hex(-1, 1), 4, none), (Hex(1, 1), -3, none)]
+  expect marked(eight_shapes.winning(1)).has((Hex(-1, 1), 8, none))
 }
 
 test "the Triplets have the same marks in any slot, and again after two turns" {
@@ -34,17 +34,19 @@ test "the Triplets have the same marks in any slot, and again after two turns" {
 }
 
 test "there's a rescue only once there's an alarm" {
-  expect marked(losing(5)).is_empty()
-  expect marked(losing(6))
+  expect marked(eight_shapes.losing(5)).is_empty()
+  expect marked(eight_shapes.losing(6))
     == [(Hex(-1, 1), 1, none), (Hex(1, 1), 0, :rescue), (Hex(0, 2), 5, :rescue)]
 }
 
 test "a site that would raise the alarm is a danger" {
-  game = chase_5.replay()
+  game = eight_shapes.chase_5.replay()
   expect game.hand[0] == :ledge and not Forecast(game, none).raises_alarm()
-  expect marked(chase_5) == [(Hex(2, 0), 2, none), (Hex(0, 1), 0, :danger), (Hex(1, 1), 2, none)]
+  expect marked(eight_shapes.chase_5)
+    == [(Hex(2, 0), 2, none), (Hex(0, 1), 0, :danger), (Hex(1, 1), 2, none)]
 }
 
 test "a finished game has no marks" {
-  expect marks_for(each(winning(24), losing(10)).replay(), 0, 0).is_empty()
+  expect marks_for(each(eight_shapes.winning(24), eight_shapes.losing(10)).replay(), 0, 0)
+    .is_empty()
 }
