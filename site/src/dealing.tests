@@ -1,7 +1,7 @@
 // Which stones the page deals.
-import json
 import test_tabs { BrowserTab, css, wait }
-import ./player { choose_pool, click_site, open_pool, open_with_saved, play, saved_record, text_of }
+import ./player { choose_pool, click_site, open_page, open_pool, play, saved_record, text_of }
+import ./rules/earlier_saves { saved_before_redo, saved_before_triplets }
 import ./rules/eight_shapes
 import ./rules/hex { Hex }
 import ./rules/nine_shapes
@@ -35,7 +35,7 @@ test "a new game that's won has had two rounds of all nine shapes, and then no r
 
 test "a first visit, and today's stones in any pool, bring the same stones in the same order" {
   set_time_limit(240s)
-  tab = open_with_saved(none)
+  tab = open_page(none)
   chosen = each(none, some(Shore.cradle), some(Shore.islands), some(Shore.chase))
   if chosen is some(shore) { choose_pool(tab, shore) }
   expect hand(tab) == "Triplets | Knuckle | Slab"
@@ -51,7 +51,7 @@ test "a first visit, and today's stones in any pool, bring the same stones in th
 
 test "a save that can't be read gives a new game with nine shapes" {
   set_time_limit(120s)
-  tab = open_with_saved(each("nonsense", `{"shore":"cradle","seed":1,"deal":"ten_shapes"}`))
+  tab = open_page(each("nonsense", `{"shore":"cradle","seed":1,"deal":"ten_shapes"}`))
   expect hand(tab) == "Triplets | Knuckle | Slab"
 }
 
@@ -79,7 +79,7 @@ test "tabs that are open together follow a change of deal, though the seed is th
 
 test "a game that was saved with eight shapes keeps them, even with today's seed and no moves" {
   set_time_limit(120s)
-  tab = open_with_saved(`{"shore":"islands","seed":20878,"moves":[],"waiting":[]}`)
+  tab = open_page(saved_before_triplets(first_moves(eight_shapes.islands_40, 0)))
   expect hand(tab) == "Ledge | Cove | Slab"
   play(tab, eight_shapes.islands_40.moves[..3])
   tab.reload()
@@ -88,9 +88,7 @@ test "a game that was saved with eight shapes keeps them, even with today's seed
 
 test "a game that was saved with eight shapes keeps them through Try again, Redo and Undo" {
   set_time_limit(120s)
-  tab = open_with_saved(
-    `{"shore":"cradle","seed":1,"moves":` + json.encode(eight_shapes.losing(10).moves) + "}"
-  )
+  tab = open_page(saved_before_redo(eight_shapes.losing(10)))
   tab.click("Try again")
   tab.reload()
   expect hand(tab) == "Cove | Neck | Slab"

@@ -1,5 +1,4 @@
 // Showing a tide of the forecast in the pool.
-import json
 import test_tabs { BrowserTab, css, wait }
 import ./art/layout { corner_point, patch_middle, patch_outline, site_outline }
 import ./art/point { Point }
@@ -18,6 +17,7 @@ import ./rules/hex { Hex }
 import ./rules/nine_shapes
 import ./rules/pool { Pool }
 import ./rules/samples { first_moves, taken_back_to }
+import ./rules/save { write_save }
 import ./rules/shrimp { Corner, shrimp_in }
 import ./rules/stone { places_under }
 
@@ -144,7 +144,7 @@ test "F and Shift+F step through the forecast, and leave the waiting moves for R
   press_times(tab, "shift+f", 4)
   expect shown_tide(tab) == 16 and patches(tab) == "29 | 31 | 32"
   expect shrimp_and_outlines(tab, eight_shapes.winning(13)) == (3, 2)
-  expect tab.stored(:local, "game") == json.encode(record)
+  expect tab.stored(:local, "game") == write_save(record)
   tab.click("Redo")
   expect shown_tide(tab) is none and patches(tab) == "23 | 37 | 29"
   expect text_of(tab, "#score, #tide") == "42 | 13 of 24"
@@ -236,12 +236,12 @@ test "every change to the game returns to now" {
   }
 
   tab.press("f")
-  tab.store(:local, "game", json.encode(eight_shapes.winning(5)))
+  tab.store(:local, "game", write_save(eight_shapes.winning(5)))
   expect shown_tide(tab) is none
 
   // This Undo finds that another tab has already taken every move back.
   tab.press("f")
-  tab.store(:local, "game", json.encode(taken_back_to(eight_shapes.winning(5), 0)), is_heard: false)
+  tab.store(:local, "game", write_save(taken_back_to(eight_shapes.winning(5), 0)), is_heard: false)
   tab.press("u")
   expect shown_tide(tab) is none and text_of(tab, "#tide") == "0 of 24"
   tab.press("f")

@@ -1,11 +1,13 @@
 // Sharing the browser with a page from before the Triplets. slow/older_page.py tries a real one.
 import json { Json }
 import test_tabs { BrowserTab }
-import ./player { choose_pool, open_pool, open_with_saved, patches, play, saved_record, text_of }
+import ./player { choose_pool, open_page, patches, play, saved_record, text_of }
+import ./rules/earlier_saves { saved_before_hiding, saved_before_triplets }
 import ./rules/eight_shapes
 import ./rules/game { Move, Record }
 import ./rules/nine_shapes
 import ./rules/samples { first_moves, taken_back_to }
+import ./rules/save { write_save }
 import ./rules/shore { Shore }
 
 with test_tabs
@@ -31,7 +33,7 @@ fn undo_and_redo_in_older_page(tab: BrowserTab) {
 test "Undo and Redo in an older page leave a game of nine shapes as it was" {
   set_time_limit(240s)
   whole = nine_shapes.cradle_106
-  tab = open_pool(first_moves(whole, 9))
+  tab = open_page(saved_before_hiding(first_moves(whole, 9)))
   play(tab, whole.moves[9..10])
   undo_and_redo_in_older_page(tab)
   tab.reload()
@@ -46,7 +48,7 @@ test "Undo and Redo in an older page leave a game of nine shapes as it was" {
 test "a stone that's laid in an older page puts that page's game in place of this one" {
   set_time_limit(120s)
   whole = nine_shapes.cradle_106
-  tab = open_pool(first_moves(whole, 9))
+  tab = open_page(saved_before_hiding(first_moves(whole, 9)))
   play(tab, whole.moves[9..10])
   laid = OlderRecord { shore: :cradle, seed: 20878, moves: whole.moves[..1] }
   tab.store(:local, "game", json.encode(laid))
@@ -57,10 +59,12 @@ test "a stone that's laid in an older page puts that page's game in place of thi
 
 test "what an earlier page saved opens as it was, and stays so through Undo, Redo and a reload" {
   set_time_limit(120s)
-  (deal, shown) =
-    each((`,"deal":"nine_shapes"`, "32 | Knuckle | Neck | Slab"), ("", "42 | Slab | Neck | Slab"))
-  moves = json.encode(nine_shapes.cradle_106.moves[..10])
-  tab = open_with_saved(`{"shore":"cradle","seed":20878,"waiting":[],"moves":` + "{moves}{deal}}")
+  nine = first_moves(nine_shapes.cradle_106, 10)
+  (saved, shown) = each(
+    (saved_before_hiding(nine), "32 | Knuckle | Neck | Slab"),
+    (saved_before_triplets(Record { ..nine, deal: :eight_shapes }), "42 | Slab | Neck | Slab"),
+  )
+  tab = open_page(saved)
   tab.store(:local, "best", `[["cradle",150],["islands",120],["chase",70]]`)
   expect text_of(tab, "#score, .stones button") == shown
   for button in ["Undo", "Redo"] { tab.click(button) }
@@ -83,11 +87,11 @@ fn make(tab: BrowserTab, change: Change) {
 }
 
 test "however a game is saved, an older page finds its moves only if it has eight shapes" {
-  set_time_limit(120s)
+  set_time_limit(240s)
   whole = each(eight_shapes.cradle_79, nine_shapes.cradle_106)
   change = Change.all[each(0..Change.all.size)]
   before = if change == :try_again { whole } else { taken_back_to(whole, 2) }
-  tab = open_pool(before)
+  tab = open_page(each(write_save(before), saved_before_hiding(before)))
   make(tab, change)
   saved = saved_record(tab)
   expect saved != before

@@ -1,25 +1,35 @@
 // What the page tests share: a player who opens the page, plays and reads its words. onlooker.tests
 // reads the canvas.
-import json
 import test_tabs { BoundingBox, BrowserTab, css, open_blank_tab }
 import ./art/layout { scale_to_fit, site_middle }
 import ./art/point { Point }
 import ./rules/game { Move, Record }
 import ./rules/hex { Hex }
-import ./rules/save { read_save }
+import ./rules/save { read_save, write_save }
 import ./rules/shore { Shore }
 
-pub fn open_pool(record: Record, has_touch_screen: Bool = false) -> BrowserTab {
-  open_with_saved(json.encode(record), has_touch_screen: has_touch_screen)
-}
+// With no size, the window is 1280 by 800.
+pub data Device { size: (Int, Int)? = none, pixel_ratio: F64 = 1.0, has_touch_screen: Bool = false }
 
-pub fn open_with_saved(text: Str?, has_touch_screen: Bool = false) -> BrowserTab {
+// Opens the page with this text as its saved game, or with none. A test's tabs share their storage,
+// so any best scores stay unless it's given others.
+pub fn open_page(game: Str?, bests: Str? = none, device: Device = Device {}) -> BrowserTab {
   tab = open_blank_tab()
-  if has_touch_screen { tab.add_touch_screen() }
+  if device.has_touch_screen { tab.add_touch_screen() }
+  if device.size is some((width, height)) {
+    tab.resize(width, height, pixel_ratio: device.pixel_ratio)
+  }
+
   tab.set_frame_rate(2)
-  tab.store(:local, "game", text)
+  tab.store(:local, "game", game)
+  if bests is not none { tab.store(:local, "best", bests) }
   tab.visit("/")
   tab
+}
+
+// Opens a game as today's page saves it. rules/earlier_saves.tests has the other versions' texts.
+pub fn open_pool(record: Record, bests: Str? = none, device: Device = Device {}) -> BrowserTab {
+  open_page(write_save(record), bests: bests, device: device)
 }
 
 pub fn saved_record(tab: BrowserTab) -> Record {

@@ -1,22 +1,21 @@
 // Taking moves back, and laying them again, on the page.
-import json
 import random
 import test_tabs
 import ./player {
-  aim_at, click_site, is_aiming, open_pool, open_with_saved, patches, play, saved_record, tap_site,
+  aim_at, click_site, is_aiming, open_page, open_pool, patches, play, saved_record, tap_site,
   text_of,
 }
+import ./rules/earlier_saves { saved_before_redo }
 import ./rules/eight_shapes
 import ./rules/hex { Hex }
 import ./rules/samples { first_moves, taken_back_to }
+import ./rules/save { write_save }
 
 with test_tabs
 
 test "a game saved before there was Redo can be undone by a held U, reloaded and redone" {
   set_time_limit(120s)
-  tab = open_with_saved(
-    `{"shore":"cradle","seed":1,"moves":` + json.encode(eight_shapes.winning(12).moves) + "}"
-  )
+  tab = open_page(saved_before_redo(eight_shapes.winning(12)))
   expect text_of(tab, "#score") == "39" and tab.is_disabled("Redo")
   tab.key_down("u")
   for _ in 0..14 { tab.key_repeat("u") }
@@ -85,7 +84,7 @@ test "the keys still work once the button that was pressed is disabled" {
 }
 
 test "with nothing to undo or redo, the keys don't save today's deal for tomorrow" {
-  tab = open_with_saved(none)
+  tab = open_page(none)
   for key in ["u", "shift+u"] { tab.press(key) }
   expect tab.stored(:local, "game") is none
 }
@@ -125,7 +124,7 @@ test "no run of Undo, Redo, Try again and reloads loses a move, in either of two
 test "Undo and Redo keep a move that another tab has just saved, before this one hears of it" {
   (button, tide) = each(("Undo", 1), ("Redo", 3))
   tab = open_pool(taken_back_to(eight_shapes.winning(3), 2))
-  tab.store(:local, "game", json.encode(taken_back_to(eight_shapes.winning(4), 2)), is_heard: false)
+  tab.store(:local, "game", write_save(taken_back_to(eight_shapes.winning(4), 2)), is_heard: false)
   tab.click(button)
   expect saved_record(tab) == taken_back_to(eight_shapes.winning(4), tide)
 }

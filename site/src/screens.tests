@@ -3,10 +3,9 @@ import random
 import test_tabs { BoundingBox, BrowserTab, css }
 import ./art/layout { patch_middle, site_middle, site_outline }
 import ./art/point { Point }
-import ./player { open_pool, pixel_in, pixel_of, text_of }
+import ./player { Device, open_pool, pixel_in, pixel_of, text_of }
 import ./rules/basin { sites }
 import ./rules/eight_shapes
-import ./rules/game { Record }
 import ./rules/hex { Hex }
 import ./rules/nine_shapes
 import ./rules/samples { first_moves }
@@ -19,11 +18,7 @@ const screens = [
   (320, 568), (390, 664), (667, 375), (844, 390), (768, 1024), (900, 610), (1280, 800),
 ]
 
-fn open_on(screen: (Int, Int), record: Record) -> BrowserTab {
-  tab = open_pool(record)
-  tab.resize(screen.0, screen.1)
-  tab
-}
+const touch_screen = Device { has_touch_screen: true }
 
 fn is_within(inner: BoundingBox, outer: BoundingBox) -> Bool {
   outer.x <= inner.x <= outer.x + outer.width - inner.width
@@ -32,7 +27,7 @@ fn is_within(inner: BoundingBox, outer: BoundingBox) -> Bool {
 
 test "on every screen, the warning is in sight along with whichever pool is about to be chosen" {
   set_time_limit(120s)
-  tab = open_on(screens[each(0..screens.size)], eight_shapes.winning(20))
+  tab = open_pool(eight_shapes.winning(20), device: Device { size: screens[each(0..screens.size)] })
   tab.click("New pool")
   for row in [1, 2, 3, 2, 1] {
     choice = css(".shores button:nth-child({row})")
@@ -45,7 +40,7 @@ test "on every screen, the warning is in sight along with whichever pool is abou
 
 test "the alarm leaves the middle of every patch in sight" {
   set_time_limit(120s)
-  tab = open_on(screens[each(0..screens.size)], eight_shapes.losing(7))
+  tab = open_pool(eight_shapes.losing(7), device: Device { size: screens[each(0..screens.size)] })
   middles = sites.flat_map(site => places_under(site).map(patch_middle))
   highest = middles.min_by(it => it.y) else panic("the basin is empty")
   alarm = tab.bounding_box(css(".alarm"))
@@ -54,7 +49,7 @@ test "the alarm leaves the middle of every patch in sight" {
 
 test "the footer never hides the button that has the focus" {
   set_time_limit(120s)
-  tab = open_on(screens[each(0..screens.size)], eight_shapes.losing(10))
+  tab = open_pool(eight_shapes.losing(10), device: Device { size: screens[each(0..screens.size)] })
   tab.focus(css("#pool"))
   tab.press("tab")
   while not tab.is_focused("How to play") {
@@ -66,14 +61,14 @@ test "the footer never hides the button that has the focus" {
 test "the page can't be scrolled past its end" {
   set_time_limit(120s)
   screen = screens[each(0..screens.size)]
-  tab = open_on(screen, eight_shapes.losing(7))
+  tab = open_pool(eight_shapes.losing(7), device: Device { size: screen })
   tab.scroll_by(css("#pool"), 0.0, 2000.0)
   page = tab.bounding_box(css("main"))
   expect (page.y + page.height).round() >= F64(screen.1)
 }
 
 test "a small phone on its side shows the whole pool and the hand" {
-  tab = open_on((667, 375), eight_shapes.winning(12))
+  tab = open_pool(eight_shapes.winning(12), device: Device { size: (667, 375) })
   window = BoundingBox { x: 0.0, y: 0.0, width: 667.0, height: 375.0 }
   expect is_within(tab.bounding_box(css("#pool")), window)
   expect is_within(tab.bounding_box(css(".hand")), window)
@@ -120,7 +115,7 @@ fn expect_in_sight(tab: BrowserTab, target: Str, width: Int, height: Int) {
 test "a phone on its side shows all that it takes to follow a hint, and to look ahead" {
   set_time_limit(120s)
   (width, height) = each((640, 360), (667, 375), (760, 360), (844, 390))
-  tab = open_pool(eight_shapes.winning(12), has_touch_screen: each(false, true))
+  tab = open_pool(eight_shapes.winning(12), device: each(Device {}, touch_screen))
   tab.resize(width, height)
   tab.click("Hint")
   expect_a_move_needs_no_scrolling(tab, width, height)
@@ -149,7 +144,7 @@ test "a phone shows the Triplets' crevices and their whole name, even in a hand 
     (first_moves(nine_shapes.cradle_106, 0), "Triplets | Knuckle | Slab"),
     (nine_shapes.three_triplets, "Triplets | Triplets | Triplets"),
   )
-  tab = open_pool(record, has_touch_screen: true)
+  tab = open_pool(record, device: touch_screen)
   tab.press("down")
   expect_a_move_needs_no_scrolling(tab, width, height)
   expect text_of(tab, ".stones button") == names and first_picture(tab) == ".o.o.o."
@@ -162,7 +157,7 @@ test "a phone shows the Triplets' crevices and their whole name, even in a hand 
 
 test "a move still needs no scrolling after an ending or a dialog" {
   set_time_limit(120s)
-  tab = open_pool(eight_shapes.losing(10), has_touch_screen: true)
+  tab = open_pool(eight_shapes.losing(10), device: touch_screen)
   tab.resize(640, 360)
   tab.scroll_by(css(".panel"), 0.0, 150.0)
   tab.click(each("Undo", "Try again"))
@@ -201,7 +196,7 @@ test "any wide window shows all that a move takes, along with a tip, an alarm or
 
 test "any wide window shows all four of an ending's buttons" {
   set_time_limit(240s)
-  tab = open_pool(each(eight_shapes.winning(24), eight_shapes.losing(10)), has_touch_screen: true)
+  tab = open_pool(each(eight_shapes.winning(24), eight_shapes.losing(10)), device: touch_screen)
   tab.store(:local, "best", `[["cradle",140]]`)
   expect tab.count(css(".ending button")) == 4
   for (width, height) in wide_windows() + [(667, 375), (844, 390)] {
@@ -212,7 +207,7 @@ test "any wide window shows all four of an ending's buttons" {
 
 test "an upright phone shows the pool, the hand and the eight tides together" {
   set_time_limit(240s)
-  tab = open_pool(first_moves(eight_shapes.islands_40, 12), has_touch_screen: true)
+  tab = open_pool(first_moves(eight_shapes.islands_40, 12), device: touch_screen)
   tab.store(:local, "best", `[["islands",140]]`)
   for key in ["up", "f"] { tab.press(key) }
   expect tab.count(css(".outlook button")) == 8
@@ -224,7 +219,7 @@ test "an upright phone shows the pool, the hand and the eight tides together" {
 
 test "the alarm, the tide that's shown and Lay stone hide neither each other nor any site's marks" {
   set_time_limit(240s)
-  tab = open_pool(eight_shapes.losing(8), has_touch_screen: true)
+  tab = open_pool(eight_shapes.losing(8), device: touch_screen)
   for key in ["up", "f", "f"] { tab.press(key) }
   for (width, height) in wide_windows() + [(360, 640), (390, 664)] {
     tab.resize(width, height)
@@ -243,7 +238,7 @@ test "a laptop shows the whole field guide" {
   set_time_limit(120s)
   tab = open_pool(
     each(eight_shapes.unplayed, eight_shapes.winning(24), eight_shapes.losing(10)),
-    has_touch_screen: each(false, true),
+    device: each(Device {}, touch_screen),
   )
   tab.store(:local, "best", `[["cradle",140]]`)
   tab.resize(1366, 768)

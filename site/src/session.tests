@@ -1,6 +1,6 @@
 import test_tabs
 import ./onlooker { look_at_stone }
-import ./player { click_site, open_pool, open_with_saved, play, saved_record, tap_site, text_of }
+import ./player { click_site, open_page, open_pool, play, saved_record, tap_site, text_of }
 import ./rules/eight_shapes
 import ./rules/samples { first_moves, taken_back_to }
 
@@ -48,7 +48,7 @@ test "two tabs can take turns at one game" {
 }
 
 test "a first game is still there after a reload" {
-  tab = open_with_saved(none)
+  tab = open_page(none)
   click_site(tab, Hex(-1, 0))
   before = tab.screen()
   tab.reload()
@@ -79,7 +79,7 @@ test "a move in another tab shows here, and drops the stone that was being aimed
 
 test "a save that can't be read gives a new game" {
   bad_slot = `{"shore":"cradle","seed":1,"moves":[{"slot":3,"turns":0,"site":{"q":-1,"r":0}}]}`
-  tab = open_with_saved(each("nonsense", bad_slot))
+  tab = open_page(each("nonsense", bad_slot))
   click_site(tab, Hex(-1, 0))
   expect text_of(tab, "#tide") == "1 of 24"
 }

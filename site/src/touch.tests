@@ -1,9 +1,8 @@
 // A finger's first tap only aims.
-import json
-import test_tabs { BrowserTab, css, open_blank_tab }
+import test_tabs { BrowserTab, css }
 import ./art/layout { site_middle }
 import ./onlooker { look_at_stone }
-import ./player { button_for, is_aiming, pixel_of, tap_site, text_of }
+import ./player { Device, button_for, is_aiming, open_pool, pixel_of, tap_site, text_of }
 import ./rules/eight_shapes
 import ./rules/hex { Hex }
 
@@ -11,16 +10,7 @@ with test_tabs
 
 const west = Hex(-1, 0)
 const east = Hex(2, 0)
-
-fn open_on_a_phone() -> BrowserTab {
-  tab = open_blank_tab()
-  tab.add_touch_screen()
-  tab.resize(390, 800, pixel_ratio: 2.0)
-  tab.set_frame_rate(2)
-  tab.store(:local, "game", json.encode(eight_shapes.unplayed))
-  tab.visit("/")
-  tab
-}
+const phone = Device { size: (390, 800), pixel_ratio: 2.0, has_touch_screen: true }
 
 fn touch(tab: BrowserTab, site: Hex) {
   pixel = pixel_of(tab, site_middle(site))
@@ -30,7 +20,7 @@ fn touch(tab: BrowserTab, site: Hex) {
 // A click lays the stone if it's already aimed there. Chromium ends a finger's hover before its
 // click, which would hide the mistake, so this looks while the finger is still down.
 test "a finger aims nothing until it lifts, and lays nothing until its second tap" {
-  tab = open_on_a_phone()
+  tab = open_pool(eight_shapes.unplayed, device: phone)
   touch(tab, west)
   expect not is_aiming(tab) and look_at_stone(tab, west) == "~~~~~~~"
   tab.finger_up()
@@ -42,7 +32,7 @@ test "a finger aims nothing until it lifts, and lays nothing until its second ta
 }
 
 test "a second touch that slides away, or is interrupted, lays nothing" {
-  tab = open_on_a_phone()
+  tab = open_pool(eight_shapes.unplayed, device: phone)
   tap_site(tab, west)
   touch(tab, west)
   if each(true, false) {
@@ -57,7 +47,7 @@ test "a second touch that slides away, or is interrupted, lays nothing" {
 }
 
 test "a tap only aims again after a tap elsewhere, an Undo or a new pool" {
-  tab = open_on_a_phone()
+  tab = open_pool(eight_shapes.unplayed, device: phone)
   for site in [west, Hex(0, 0), west, east, west] { tap_site(tab, site) }
   expect text_of(tab, "#tide") == "0 of 24"
   for site in [west, east] { tap_site(tab, site) }

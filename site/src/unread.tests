@@ -1,8 +1,8 @@
 // What the page says when it can't read what was saved.
-import json
-import test_tabs { BoundingBox, BrowserTab, css, open_blank_tab, role }
+import test_tabs { BoundingBox, BrowserTab, css, role }
 import ./art/layout { site_middle }
-import ./player { choose_pool, click_site, pixel_of, text_of }
+import ./player { Device, choose_pool, click_site, open_page, open_pool, pixel_of, text_of }
+import ./rules/earlier_saves { saved_before_hiding }
 import ./rules/eight_shapes
 import ./rules/hex { Hex }
 import ./rules/nine_shapes
@@ -18,16 +18,6 @@ const of_both = "Your saved game and best scores couldn't be read."
 const good_bests = `[["cradle",150]]`
 const damaged_bests = `[["cradle",150],["islands",120],["chase","x"]]`
 
-fn open_with(game: Str?, bests: Str?, size: (Int, Int) = (1366, 768)) -> BrowserTab {
-  tab = open_blank_tab()
-  tab.resize(size.0, size.1)
-  tab.set_frame_rate(2)
-  tab.store(:local, "game", game)
-  tab.store(:local, "best", bests)
-  tab.visit("/")
-  tab
-}
-
 fn cut_short(text: Str) -> Text { text[..text.size - 20] }
 
 // Going by the role checks that a screen reader is told.
@@ -36,8 +26,8 @@ fn messages(tab: BrowserTab) -> Text { tab.texts(role(:alert)).join("") }
 test "a game that's cut short is told of in sight, until a stone is laid" {
   set_time_limit(120s)
   (width, height) = each((1366, 768), (640, 360), (360, 640))
-  game = cut_short(json.encode(first_moves(nine_shapes.cradle_106, 12)))
-  tab = open_with(game, good_bests, size: (width, height))
+  game = cut_short(write_save(first_moves(nine_shapes.cradle_106, 12)))
+  tab = open_page(game, bests: good_bests, device: Device { size: (width, height) })
   expect text_of(tab, "#shore, #tide") == "The Cradle · best 150 | 0 of 24"
   expect messages(tab) == of_the_game
   BoundingBox { x, y, width: across, height: down } = tab.bounding_box(role(:alert))
@@ -49,7 +39,7 @@ test "a game that's cut short is told of in sight, until a stone is laid" {
 }
 
 test "one damaged best score is told of, and the game isn't blamed" {
-  tab = open_with(json.encode(first_moves(nine_shapes.cradle_106, 23)), damaged_bests)
+  tab = open_pool(first_moves(nine_shapes.cradle_106, 23), bests: damaged_bests)
   expect text_of(tab, "#score, #tide") == "100 | 23 of 24" and messages(tab) == of_the_bests
 }
 
@@ -66,24 +56,23 @@ test "whatever is saved, the page names just what it couldn't read" {
   sound_games: List<Text?> = [
     none,
     nine,
-    json.encode(first_moves(nine_shapes.cradle_106, 2)),
-    json.encode(eight_shapes.losing(2)),
+    saved_before_hiding(first_moves(nine_shapes.cradle_106, 2)),
+    write_save(eight_shapes.losing(2)),
   ]
   damaged_games: List<Text?> = ["", "null", cut_short(nine), nine.replace(`"slot":0`, `"slot":3`)]
   sound_bests: List<Text?> = [none, "[]", good_bests]
   unsound_bests: List<Text?> = [damaged_bests, cut_short(damaged_bests), `[["lagoon",9]]`]
   (is_game_damaged, are_bests_damaged) = (each(false, true), each(false, true))
+  games = if is_game_damaged { damaged_games } else { sound_games }
   bests = if are_bests_damaged { unsound_bests } else { sound_bests }
-  for i, game in if is_game_damaged { damaged_games } else { sound_games } {
-    tab = open_with(game, bests[i % bests.size])
-    expect messages(tab) == message_for(is_game_damaged, are_bests_damaged)
-    tab.close()
-  }
+  i = each(0..games.size)
+  tab = open_page(games[i], bests: bests[i % bests.size])
+  expect messages(tab) == message_for(is_game_damaged, are_bests_damaged)
 }
 
 test "the message stays until a stone is laid or a pool is chosen, even with no room to save" {
   set_time_limit(120s)
-  tab = open_with("nonsense", damaged_bests)
+  tab = open_page("nonsense", bests: damaged_bests)
   for key in ["2", "r", "f", "m", "u", "shift+u", "left"] { tab.press(key) }
   for button in ["New pool", "Cancel"] { tab.click(button) }
   expect messages(tab) == of_both
@@ -93,7 +82,7 @@ test "the message stays until a stone is laid or a pool is chosen, even with no 
 }
 
 test "a stone that Redo lays ends the message too, and Undo doesn't bring it back" {
-  tab = open_with(json.encode(taken_back_to(nine_shapes.cradle_106, 2)), damaged_bests)
+  tab = open_pool(taken_back_to(nine_shapes.cradle_106, 2), bests: damaged_bests)
   tab.click("Undo")
   expect messages(tab) == of_the_bests
   for button in ["Redo", "Undo"] {
@@ -104,12 +93,12 @@ test "a stone that Redo lays ends the message too, and Undo doesn't bring it bac
 
 test "the message hides neither the alarm nor the middle of any site, and shows at an ending too" {
   set_time_limit(120s)
-  size = each((1366, 768), (640, 360), (360, 640))
-  tab = open_with(json.encode(eight_shapes.losing(7)), damaged_bests, size: size)
+  device = Device { size: each((1366, 768), (640, 360), (360, 640)) }
+  tab = open_pool(eight_shapes.losing(7), bests: damaged_bests, device: device)
   expect messages(tab) == of_the_bests
   (message, alarm) = (tab.bounding_box(role(:alert)), tab.bounding_box(css(".alarm")))
   top_row = tab.bounding_box(css("#pool")).y + pixel_of(tab, site_middle(Hex(0, -3))).y
   expect message.y + message.height <= alarm.y and alarm.y + alarm.height < top_row
-  expect messages(open_with(json.encode(eight_shapes.losing(10)), damaged_bests, size: size))
-    == of_the_bests
+  ended = open_pool(eight_shapes.losing(10), bests: damaged_bests, device: device)
+  expect messages(ended) == of_the_bests
 }

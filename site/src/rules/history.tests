@@ -1,8 +1,8 @@
-import json
 import ./eight_shapes
 import ./hex { Hex }
 import ./nine_shapes
 import ./samples { first_moves, taken_back_to }
+import ./save { read_save, write_save }
 
 test "Undo and then Redo gives back the same game, at every tide" {
   whole = each(
@@ -43,7 +43,7 @@ test "no run of steps loses a move, or changes their order" (steps: List<Step>) 
         undo_all(edit record)
         tide = 0
       }
-      :reload => record = json.decode<Record>(json.encode(record))
+      :reload => record = read_save(write_save(record)) else panic("the save can't be read")
     }
 
     expect record == taken_back_to(whole, tide)

@@ -1,6 +1,6 @@
 // A saved game is only its moves, so whatever changes one of these answers also changes the games
 // that people have in progress. They're written out, since the model shares the game's shuffler.
-import json
+import ./earlier_saves { saved_before_hiding, saved_before_redo, saved_before_triplets }
 import ./eight_shapes
 import ./game { Game, Record }
 import ./nine_shapes
@@ -38,8 +38,12 @@ test "a save's hidden moves are read as those that are played and those that are
   expect read_save(text) == taken_back_to(first_moves(nine_shapes.cradle_106, 2), 1)
 }
 
-test "any game that was saved as a plain record, as they all once were, is read" (record: Record) {
-  expect read_save(json.encode(record)) == record
+test "any game that an earlier version saved is read as it was" (record: Record) {
+  expect read_save(saved_before_hiding(record)) == record
+  of_eight = Record { ..record, deal: :eight_shapes }
+  expect read_save(saved_before_triplets(of_eight)) == of_eight
+  none_waiting = Record { ..of_eight, waiting: [] }
+  expect read_save(saved_before_redo(none_waiting)) == none_waiting
 }
 
 test "a game that was saved in the Cradle still plays out the same" {
@@ -82,9 +86,8 @@ fn rounds_dealt(text: Str, round_size: Size) -> List<Text> {
 }
 
 test "a game that was saved with eight shapes is still dealt the same stones, to the last" {
-  text = `{"shore":"islands","seed":20878,"moves":[],"waiting":`
-    + json.encode(eight_shapes.islands_40.moves)
-  expect rounds_dealt(text + "}", 8) == [
+  text = saved_before_triplets(taken_back_to(eight_shapes.islands_40, 0))
+  expect rounds_dealt(text, 8) == [
     "Ledge Cove Slab Wall Twins Nook Knuckle Neck",
     "Wall Cove Neck Knuckle Slab Nook Twins Ledge",
     "Nook Ledge Twins Slab Knuckle Wall Neck Cove",
@@ -93,8 +96,8 @@ test "a game that was saved with eight shapes is still dealt the same stones, to
 }
 
 test "a game that was saved with nine shapes is still dealt the same stones, to the last" {
-  text = `{"shore":"cradle","seed":20878,"deal":"nine_shapes","moves":[],"waiting":`
-  expect rounds_dealt(text + json.encode(nine_shapes.cradle_106.moves) + "}", 9) == [
+  text = saved_before_hiding(taken_back_to(nine_shapes.cradle_106, 0))
+  expect rounds_dealt(text, 9) == [
     "Triplets Knuckle Slab Wall Twins Cove Nook Ledge Neck",
     "Cove Neck Ledge Knuckle Nook Slab Twins Wall Triplets",
     "Slab Ledge Knuckle Nook Twins Triplets Neck Wall Cove",
