@@ -1,6 +1,6 @@
 // Which stones the page deals.
-import test_tabs { BrowserTab, css, wait }
-import ./player { choose_pool, click_site, open_page, open_pool, play, saved_record, text_of }
+import test_tabs { css, wait }
+import ./player { choose_pool, click_site, hand, open_page, open_pool, play, saved_record, text_of }
 import ./rules/earlier_saves { saved_before_redo, saved_before_triplets }
 import ./rules/eight_shapes
 import ./rules/hex { Hex }
@@ -9,8 +9,6 @@ import ./rules/samples { first_moves, taken_back_to }
 import ./rules/shore { Shore }
 
 with test_tabs
-
-fn hand(tab: BrowserTab) -> Text { text_of(tab, ".stones button") }
 
 const nine_names: List<Text> = [
   "Cove", "Knuckle", "Ledge", "Neck", "Nook", "Slab", "Triplets", "Twins", "Wall",
@@ -47,12 +45,6 @@ test "a first visit, and today's stones in any pool, bring the same stones in th
   }
 
   expect hand(tab) == "Cove | Wall | Twins"
-}
-
-test "a save that can't be read gives a new game with nine shapes" {
-  set_time_limit(120s)
-  tab = open_page(each("nonsense", `{"shore":"cradle","seed":1,"deal":"ten_shapes"}`))
-  expect hand(tab) == "Triplets | Knuckle | Slab"
 }
 
 test "a game with nine shapes keeps them through its time-lapse, Try again and a reload" {

@@ -2,7 +2,7 @@ import test_tabs { BrowserTab, css, wait }
 import ./art/layout { corner_point }
 import ./art/point { Point }
 import ./onlooker { color_at, look_at }
-import ./player { click_site, open_pool, play, text_of }
+import ./player { click_site, hand, open_pool, play, text_of }
 import ./rules/basin { open_sites, sites }
 import ./rules/eight_shapes
 import ./rules/game { Move, Record }
@@ -78,8 +78,7 @@ test "the game is lost when a crust dies out, and Undo brings it back" {
 test "Try again deals the same stones" {
   tab = open_pool(eight_shapes.losing(10))
   tab.click("Try again")
-  expect text_of(tab, "#tide") == "0 of 24"
-    and text_of(tab, ".stones button") == "Cove | Neck | Slab"
+  expect text_of(tab, "#tide") == "0 of 24" and hand(tab) == "Cove | Neck | Slab"
 }
 
 test "a lower score doesn't replace the best one" {

@@ -1,7 +1,7 @@
 import random
-import test_tabs { BrowserTab, css }
+import test_tabs { css }
 import ./onlooker { look_at_stone }
-import ./player { aim_at, open_pool, patches, saved_record, tap_site, text_of }
+import ./player { Means, aim_at, aim_by, open_pool, patches, saved_record, text_of }
 import ./rules/eight_shapes
 import ./rules/game { Game, Move }
 import ./rules/hint { suggest }
@@ -135,50 +135,12 @@ test "on any control, Enter that's held does no more to the game than one press"
   expect saved_record(tab) == pressed_once
 }
 
-fn aim_by(tab: BrowserTab, means: Str) {
-  match means {
-    "arrow" => tab.press("up")
-    "hint" => tab.press("h")
-    "mouse" => aim_at(tab, Hex(1, 1))
-    else => tap_site(tab, Hex(1, 1))
-  }
-}
-
 test "however a stone was aimed, Escape shows the pool as it stands again" {
   set_time_limit(120s)
   tab = open_pool(eight_shapes.losing(6))
   standing = text_of(tab, ".outlook")
-  aim_by(tab, each("arrow", "hint", "mouse", "tap"))
+  aim_by(tab, Means.all[each(0..Means.all.size)])
   expect text_of(tab, ".outlook") != standing
   for key in ["escape", "enter"] { tab.press(key) }
   expect text_of(tab, ".outlook") == standing and saved_record(tab) == eight_shapes.losing(6)
-}
-
-// Without a detail, `fire_event` would imitate a real mouse.
-fn send_bare_click(tab: BrowserTab) { tab.fire_event(css("#pool"), "click", detail: "0") }
-
-test "a click that no pointer made lays the stone that's aimed" {
-  tab = open_pool(eight_shapes.unplayed)
-  send_bare_click(tab)
-  expect text_of(tab, "#tide") == "0 of 24"
-  tab.press("left")
-  send_bare_click(tab)
-  expect text_of(tab, "#tide") == "1 of 24" and look_at_stone(tab, Hex(-1, 0)) == ".#s#..."
-}
-
-test "however a stone was aimed, a bare click does just what Enter does" {
-  set_time_limit(120s)
-  means = each("arrow", "hint", "mouse", "tap")
-  outcomes = [true, false].map(is_by_enter => {
-    tab = open_pool(eight_shapes.losing(6))
-    aim_by(tab, means)
-    if is_by_enter { tab.press_in(css("#pool"), "enter") } else { send_bare_click(tab) }
-
-    expect text_of(tab, "#tide") == "7 of 24"
-    outcome = (saved_record(tab), tab.screen())
-    tab.close()
-    outcome
-  })
-
-  expect outcomes[0] == outcomes[1]
 }

@@ -7,7 +7,8 @@ import ./onlooker {
   shrimp_seen,
 }
 import ./player {
-  aim_at, choose_pool, click_site, is_aiming, open_pool, patches, saved_record, tap_site, text_of,
+  aim_at, choose_pool, click_site, hand, is_aiming, open_pool, patches, saved_record, tap_site,
+  text_of,
 }
 import ./rules/basin { laid_sites }
 import ./rules/eight_shapes
@@ -80,7 +81,7 @@ test "a tide that's foreseen with a stone aimed is the same once the stone is la
   nook = places_under(Hex(-1, 1)).map(it => look_beside_shrimp(tab, it, shrimp_in(foreseen)))
   expect nook.sorted().join("") == "ccmmmmm"
   expect text_of(tab, ".scoreboard dd") == "1 | 1 | 1 of 24"
-  expect text_of(tab, ".stones button") == "Nook | Neck | Slab"
+  expect hand(tab) == "Nook | Neck | Slab"
   expect_patches_drawn(tab, foreseen, laid_sites(foreseen))
   expect shrimp_seen(tab, corners_of(foreseen)) == shrimp_in(foreseen)
   foreseen_rings = rings(tab, foreseen)
@@ -124,7 +125,7 @@ test "the Triplets are foreseen and laid, and come back through Undo, a reload a
 
 fn expect_triplets_laid(tab: BrowserTab, laid: Record) {
   expect text_of(tab, "#score, #tide") == "1 | 1 of 24" and patches(tab) == "6 | 7 | 7"
-  expect text_of(tab, ".stones button") == "Wall | Knuckle | Slab" and saved_record(tab) == laid
+  expect hand(tab) == "Wall | Knuckle | Slab" and saved_record(tab) == laid
   wait(1s)
   pool = laid.replay().pool
   expect_patches_drawn(tab, pool, laid_sites(pool))

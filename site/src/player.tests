@@ -62,6 +62,17 @@ pub fn tap_site(tab: BrowserTab, site: Hex) {
   tab.finger_up()
 }
 
+pub type Means = arrow | hint | mouse | tap
+
+pub fn aim_by(tab: BrowserTab, means: Means) {
+  match means {
+    :arrow => tab.press("up")
+    :hint => tab.press("h")
+    :mouse => aim_at(tab, Hex(1, 1))
+    :tap => tap_site(tab, Hex(1, 1))
+  }
+}
+
 pub fn play(tab: BrowserTab, moves: [Move]) {
   for move in moves {
     stone = css(".stones button:nth-child({move.slot + 1})")
@@ -81,6 +92,8 @@ pub fn choose_pool(tab: BrowserTab, shore: Shore, uses_todays_stones: Bool = tru
 pub fn button_for(shore: Shore) -> Text { css(".shores b", text: shore.label) }
 
 pub fn text_of(tab: BrowserTab, selector: Str) -> Text { tab.texts(css(selector)).join(" | ") }
+
+pub fn hand(tab: BrowserTab) -> Text { text_of(tab, ".stones button") }
 
 // The counts for sponge, coral and sea mat.
 pub fn patches(tab: BrowserTab) -> Text { text_of(tab, ".cover").replace(" of the patches", "") }

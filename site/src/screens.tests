@@ -3,7 +3,7 @@ import random
 import test_tabs { BoundingBox, BrowserTab, css }
 import ./art/layout { patch_middle, site_middle, site_outline }
 import ./art/point { Point }
-import ./player { Device, open_pool, pixel_in, pixel_of, text_of }
+import ./player { Device, hand, open_pool, pixel_in, pixel_of }
 import ./rules/basin { sites }
 import ./rules/eight_shapes
 import ./rules/hex { Hex }
@@ -147,7 +147,7 @@ test "a phone shows the Triplets' crevices and their whole name, even in a hand 
   tab = open_pool(record, device: touch_screen)
   tab.press("down")
   expect_a_move_needs_no_scrolling(tab, width, height)
-  expect text_of(tab, ".stones button") == names and first_picture(tab) == ".o.o.o."
+  expect hand(tab) == names and first_picture(tab) == ".o.o.o."
 
   // A long name mustn't squeeze its picture either.
   expect tab.bounding_boxes(css(".stones canvas")).all(box => box.width == 48.0)

@@ -1,42 +1,10 @@
+// Keeping the game through a reload, and sharing it between tabs.
 import test_tabs
-import ./onlooker { look_at_stone }
 import ./player { click_site, open_page, open_pool, play, saved_record, tap_site, text_of }
 import ./rules/eight_shapes
-import ./rules/samples { first_moves, taken_back_to }
+import ./rules/samples { first_moves }
 
 with test_tabs
-
-test "Undo takes back the stone, its tide and its points" {
-  tab = open_pool(eight_shapes.unplayed)
-  expect tab.is_disabled("Undo")
-  play(tab, [Move { slot: 1, turns: 2, site: Hex(-1, 0) }])
-  tab.click("Slab")
-  tab.click("Undo")
-  expect text_of(tab, ".scoreboard dd") == "0 | 1 | 0 of 24" and tab.is_disabled("Undo")
-  expect look_at_stone(tab, Hex(-1, 0)) == "~~~~~~~" and look_at_stone(tab, Hex(0, 0)) == "sssss#s"
-  click_site(tab, Hex(-1, 0))
-  expect look_at_stone(tab, Hex(-1, 0)) == ".#s##.#"
-}
-
-test "Undo and Try again keep the pool, its deal and its best score" {
-  set_time_limit(120s)
-  whole = eight_shapes.chase_39
-  tab = open_pool(first_moves(whole, 23))
-  play(tab, whole.moves[23..])
-  expect saved_record(tab) == whole
-  for _ in 0..2 { tab.click("Undo") }
-  expect saved_record(tab) == taken_back_to(whole, 22)
-  expect text_of(tab, "#shore, #score") == "The Chase · best 39 | 26"
-
-  // Both stones are back in the hand as they were turned, and having used Undo costs nothing.
-  click_site(tab, whole.moves[22].site)
-  tab.press("1")
-  click_site(tab, whole.moves[23].site)
-  expect saved_record(tab) == whole and text_of(tab, "#score") == "39"
-  tab.click("Try again")
-  expect saved_record(tab) == taken_back_to(whole, 0)
-  expect text_of(tab, "#shore, #score") == "The Chase · best 39 | 0"
-}
 
 test "two tabs can take turns at one game" {
   set_time_limit(120s)
@@ -75,21 +43,6 @@ test "a move in another tab shows here, and drops the stone that was being aimed
   expect tab.is_visible("Lay stone")
   click_site(other, Hex(-1, 0))
   expect text_of(tab, "#tide") == "1 of 24" and not tab.is_visible("Lay stone")
-}
-
-test "a save that can't be read gives a new game" {
-  bad_slot = `{"shore":"cradle","seed":1,"moves":[{"slot":3,"turns":0,"site":{"q":-1,"r":0}}]}`
-  tab = open_page(each("nonsense", bad_slot))
-  click_site(tab, Hex(-1, 0))
-  expect text_of(tab, "#tide") == "1 of 24"
-}
-
-test "play goes on from the last good move of a damaged save" {
-  var damaged = eight_shapes.winning(3)
-  damaged.moves[1].site = Hex(9, 9)
-  tab = open_pool(damaged)
-  click_site(tab, Hex(-1, 0))
-  expect text_of(tab, "#tide") == "2 of 24"
 }
 
 test "the game goes on when the browser has no room to save it" {

@@ -1,17 +1,51 @@
 // Taking moves back, and laying them again, on the page.
 import random
 import test_tabs
+import ./onlooker { look_at_stone }
 import ./player {
-  aim_at, click_site, is_aiming, open_page, open_pool, patches, play, saved_record, tap_site,
+  aim_at, click_site, hand, is_aiming, open_page, open_pool, patches, play, saved_record, tap_site,
   text_of,
 }
 import ./rules/earlier_saves { saved_before_redo }
 import ./rules/eight_shapes
+import ./rules/game { Move }
 import ./rules/hex { Hex }
 import ./rules/samples { first_moves, taken_back_to }
 import ./rules/save { write_save }
 
 with test_tabs
+
+test "Undo takes back the stone, its tide and its points" {
+  tab = open_pool(eight_shapes.unplayed)
+  expect tab.is_disabled("Undo")
+  play(tab, [Move { slot: 1, turns: 2, site: Hex(-1, 0) }])
+  tab.click("Slab")
+  tab.click("Undo")
+  expect text_of(tab, ".scoreboard dd") == "0 | 1 | 0 of 24" and tab.is_disabled("Undo")
+  expect look_at_stone(tab, Hex(-1, 0)) == "~~~~~~~" and look_at_stone(tab, Hex(0, 0)) == "sssss#s"
+  click_site(tab, Hex(-1, 0))
+  expect look_at_stone(tab, Hex(-1, 0)) == ".#s##.#"
+}
+
+test "Undo and Try again keep the pool, its deal and its best score" {
+  set_time_limit(120s)
+  whole = eight_shapes.chase_39
+  tab = open_pool(first_moves(whole, 23))
+  play(tab, whole.moves[23..])
+  expect saved_record(tab) == whole
+  for _ in 0..2 { tab.click("Undo") }
+  expect saved_record(tab) == taken_back_to(whole, 22)
+  expect text_of(tab, "#shore, #score") == "The Chase · best 39 | 26"
+
+  // Both stones are back in the hand as they were turned, and having used Undo costs nothing.
+  click_site(tab, whole.moves[22].site)
+  tab.press("1")
+  click_site(tab, whole.moves[23].site)
+  expect saved_record(tab) == whole and text_of(tab, "#score") == "39"
+  tab.click("Try again")
+  expect saved_record(tab) == taken_back_to(whole, 0)
+  expect text_of(tab, "#shore, #score") == "The Chase · best 39 | 0"
+}
 
 test "a game saved before there was Redo can be undone by a held U, reloaded and redone" {
   set_time_limit(120s)
@@ -24,7 +58,7 @@ test "a game saved before there was Redo can be undone by a held U, reloaded and
   expect text_of(tab, ".scoreboard dd") == "0 | 1 | 0 of 24" and tab.is_enabled("Redo")
   for _ in 0..13 { tab.press("shift+u") }
   expect text_of(tab, ".scoreboard dd") == "39 | 3 | 12 of 24" and patches(tab) == "21 | 32 | 28"
-  expect text_of(tab, ".stones button") == "Cove | Neck | Neck" and tab.is_disabled("Redo")
+  expect hand(tab) == "Cove | Neck | Neck" and tab.is_disabled("Redo")
 }
 
 test "Redo ignores what's picked, turned and aimed, and leaves nothing aimed" {
@@ -36,7 +70,7 @@ test "Redo ignores what's picked, turned and aimed, and leaves nothing aimed" {
   expect tab.is_visible("Lay stone")
   tab.click("Redo")
   expect text_of(tab, "#score, #tide") == "36 | 11 of 24" and patches(tab) == "16 | 29 | 31"
-  expect text_of(tab, ".stones button") == "Nook | Neck | Neck"
+  expect hand(tab) == "Nook | Neck | Neck"
   expect not tab.is_visible("Lay stone") and not is_aiming(tab)
   play(tab, eight_shapes.winning(12).moves[11..])
   expect text_of(tab, "#score") == "39" and saved_record(tab) == eight_shapes.winning(12)

@@ -1,7 +1,7 @@
-// What the page says when it can't read what was saved.
+// What the page does and says when a save can't be read, or has a move that isn't allowed.
 import test_tabs { BoundingBox, BrowserTab, css, role }
 import ./art/layout { site_middle }
-import ./player { Device, choose_pool, click_site, open_page, open_pool, pixel_of, text_of }
+import ./player { Device, choose_pool, click_site, hand, open_page, open_pool, pixel_of, text_of }
 import ./rules/earlier_saves { saved_before_hiding }
 import ./rules/eight_shapes
 import ./rules/hex { Hex }
@@ -22,6 +22,24 @@ fn cut_short(text: Str) -> Text { text[..text.size - 20] }
 
 // Going by the role checks that a screen reader is told.
 fn messages(tab: BrowserTab) -> Text { tab.texts(role(:alert)).join("") }
+
+test "a save that can't be read gives a new game, with nine shapes" {
+  set_time_limit(120s)
+  bad_slot = `{"shore":"cradle","seed":1,"moves":[{"slot":3,"turns":0,"site":{"q":-1,"r":0}}]}`
+  bad_deal = `{"shore":"cradle","seed":1,"deal":"ten_shapes"}`
+  tab = open_page(each("nonsense", bad_slot, bad_deal))
+  expect hand(tab) == "Triplets | Knuckle | Slab"
+  click_site(tab, Hex(-1, 0))
+  expect text_of(tab, "#tide") == "1 of 24"
+}
+
+test "play goes on from the last good move of a damaged save" {
+  var damaged = eight_shapes.winning(3)
+  damaged.moves[1].site = Hex(9, 9)
+  tab = open_pool(damaged)
+  click_site(tab, Hex(-1, 0))
+  expect text_of(tab, "#tide") == "2 of 24"
+}
 
 test "a game that's cut short is told of in sight, until a stone is laid" {
   set_time_limit(120s)
