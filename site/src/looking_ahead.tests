@@ -3,14 +3,14 @@ import test_tabs { BrowserTab, css, wait }
 import ./art/layout { corner_point, patch_middle, patch_outline, site_outline }
 import ./art/point { Point }
 import ./onlooker {
-  colors_at, corners_of, expect_patches_drawn, look_at, look_at_ring, look_beside_shrimp,
-  shrimp_seen,
+  colors_at, corners_around, corners_of, expect_patches_drawn, look_at, look_at_ring,
+  look_beside_shrimp, shrimp_seen,
 }
 import ./player {
   aim_at, choose_pool, click_site, hand, is_aiming, open_pool, patches, saved_record, tap_site,
   text_of,
 }
-import ./rules/basin { laid_sites }
+import ./rules/basin { laid_sites, sites }
 import ./rules/eight_shapes
 import ./rules/forecast { Forecast }
 import ./rules/game { Move, Record }
@@ -41,14 +41,11 @@ fn shown_tide(tab: BrowserTab) -> Int? {
   pressed.replace("Tide ", "").to_int() else panic("no tide is pressed")
 }
 
-// How many shrimp are drawn on this record's pool, and how many of its patches are outlined.
-fn shrimp_and_outlines(tab: BrowserTab, record: Record) -> (Int, Int) {
+// How many shrimp are drawn, and how many patches are outlined, in the whole basin.
+fn shrimp_and_outlines(tab: BrowserTab) -> (Int, Int) {
   wait(1s)
-  pool = record.replay().pool
-  (
-    shrimp_seen(tab, corners_of(pool)).size,
-    pool.patches.count((place, _) => is_outlined(tab, place)),
-  )
+  places = sites.flat_map(site => places_under(site)[..])
+  (shrimp_seen(tab, corners_around(places)).size, places.count(place => is_outlined(tab, place)))
 }
 
 // Shrimp may hide some of its sides.
@@ -77,7 +74,7 @@ test "a tide that's foreseen with a stone aimed is the same once the stone is la
   expect tab.texts(css(".outlook b")).map(it => it.cut(' ').0).join(" ") == "1 3 1 4 2 8 3 1"
   press_tide(tab, 7)
   expect shown_tide(tab) == 7 and patches(tab) == "9 | 11 | 9"
-  expect shrimp_and_outlines(tab, eight_shapes.winning(2)) == (8, 1)
+  expect shrimp_and_outlines(tab) == (8, 1)
   nook = places_under(Hex(-1, 1)).map(it => look_beside_shrimp(tab, it, shrimp_in(foreseen)))
   expect nook.sorted().join("") == "ccmmmmm"
   expect text_of(tab, ".scoreboard dd") == "1 | 1 | 1 of 24"
@@ -93,8 +90,7 @@ test "a tide that's foreseen with a stone aimed is the same once the stone is la
   wait(1s)
   expect rings(tab, foreseen) != foreseen_rings
   press_tide(tab, 7)
-  expect patches(tab) == "9 | 11 | 9"
-    and shrimp_and_outlines(tab, eight_shapes.winning(2)) == (8, 0)
+  expect patches(tab) == "9 | 11 | 9" and shrimp_and_outlines(tab) == (8, 0)
   expect_patches_drawn(tab, foreseen, laid_sites(foreseen))
   expect shrimp_seen(tab, corners_of(foreseen)) == shrimp_in(foreseen)
   expect rings(tab, foreseen) == foreseen_rings
@@ -109,7 +105,7 @@ test "the Triplets are foreseen and laid, and come back through Undo, a reload a
   tap_site(tab, site)
   expect tab.texts(css(".outlook b")).map(it => it.cut(' ').0).join(" ") == "1 1 3 1 5 4 7 4"
   press_tide(tab, 8)
-  expect patches(tab) == "11 | 11 | 2" and shrimp_and_outlines(tab, laid) == (4, 2)
+  expect patches(tab) == "11 | 11 | 2" and shrimp_and_outlines(tab) == (4, 2)
   shrimp = shrimp_in(Forecast(laid.replay(), none).pools[6])
   crevices = [1, 3, 5].map(i => look_beside_shrimp(tab, places_under(site)[i], shrimp))
   expect crevices.sorted().join("") == "ccs"
@@ -137,14 +133,14 @@ test "F and Shift+F step through the forecast, and leave the waiting moves for R
   tab = open_pool(record)
   press_times(tab, "f", 9)
   expect shown_tide(tab) == 20 and patches(tab) == "24 | 24 | 39"
-  expect shrimp_and_outlines(tab, eight_shapes.winning(13)) == (2, 0)
+  expect shrimp_and_outlines(tab) == (2, 0)
   tab.press("r")
   aim_at(tab, Hex(-1, 0))
   expect shown_tide(tab) == 20 and patches(tab) == "24 | 34 | 34"
-  expect shrimp_and_outlines(tab, eight_shapes.winning(13)).1 == 5
+  expect shrimp_and_outlines(tab).1 == 5
   press_times(tab, "shift+f", 4)
   expect shown_tide(tab) == 16 and patches(tab) == "29 | 31 | 32"
-  expect shrimp_and_outlines(tab, eight_shapes.winning(13)) == (3, 2)
+  expect shrimp_and_outlines(tab) == (3, 2)
   expect tab.stored(:local, "game") == write_save(record)
   tab.click("Redo")
   expect shown_tide(tab) is none and patches(tab) == "23 | 37 | 29"
@@ -158,10 +154,10 @@ test "a short forecast shows its last tide, beside the alarm, until it's long ag
   aim_at(tab, Hex(0, 2))
   press_times(tab, "f", 8)
   expect shown_tide(tab) == 16 and patches(tab) == "49 | 4 | 3"
-  expect shrimp_and_outlines(tab, eight_shapes.winning(24)) == (1, 3)
+  expect shrimp_and_outlines(tab) == (1, 3)
   aim_at(tab, Hex(1, 1))
   expect shown_tide(tab) == 10 and patches(tab).ends_with("| 0")
-  expect shrimp_and_outlines(tab, eight_shapes.winning(24)).0 == 0
+  expect shrimp_and_outlines(tab).0 == 0
   expect text_of(tab, ".alarm") == "Sea mat would die out in 2 tides!"
   expect not tab.bounding_box(css(".alarm")).overlaps(tab.bounding_box(css("#shown-tide")))
   aim_at(tab, Hex(0, 2))
@@ -189,8 +185,7 @@ test "looking at tide 24 doesn't end the game, and a reload returns to now" {
   tab = open_pool(eight_shapes.winning(22))
   expect text_of(tab, ".outlook b") == "7 | 8"
   press_tide(tab, 24)
-  expect patches(tab) == "41 | 49 | 53"
-    and shrimp_and_outlines(tab, eight_shapes.winning(22)) == (8, 0)
+  expect patches(tab) == "41 | 49 | 53" and shrimp_and_outlines(tab) == (8, 0)
   expect text_of(tab, "#shore, #score") == "The Cradle | 65"
   expect tab.count(css(".ending, .stars")) == 0
   expect tab.stored_keys(:local) == ["game"] and saved_record(tab) == eight_shapes.winning(22)

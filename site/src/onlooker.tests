@@ -47,7 +47,9 @@ pub fn look_at_ring(tab: BrowserTab, place: Hex) -> Text {
 }
 
 // Every corner of every patch, including those at the water's edge.
-pub fn corners_of(pool: Pool) -> List<Corner> {
+pub fn corners_of(pool: Pool) -> List<Corner> { corners_around(pool.patches.keys()) }
+
+pub fn corners_around(places: [Hex]) -> List<Corner> {
   var corners = List<Corner>()
   for q in -12..=12 {
     for r in -12..=12 {
@@ -55,7 +57,7 @@ pub fn corners_of(pool: Pool) -> List<Corner> {
     }
   }
 
-  corners.filter(corner => corner.places().any(place => pool.patches.has(place)))
+  corners.filter(corner => corner.places().any(place => places.has(place)))
 }
 
 fn shrimp_over(point: Point, shrimp: Set<Corner>) -> Int {
