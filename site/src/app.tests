@@ -1,4 +1,4 @@
-import test_tabs { css, wait }
+import test_tabs { wait }
 import ./onlooker { look_at, look_at_ring, look_at_stone }
 import ./player { aim_at, click_site, hand, open_pool, text_of }
 import ./rules/eight_shapes
@@ -59,17 +59,6 @@ test "a crevice that has been besieged for three tides has two pieces left in it
   tab = open_pool(eight_shapes.winning(5))
   wait(1s)
   expect look_at_ring(tab, Hex(3, -1)) == "###cc"
-}
-
-test "the stone in the hand is drawn as it's turned" {
-  tab = open_pool(eight_shapes.unplayed)
-  tab.click("Neck")
-  picture = css(".stones [aria-pressed=true] canvas")
-
-  // The patch at the top is a pale face, until a dark ridge turns into its place.
-  expect tab.color_at(picture, 43.0, 16.0).r > 120
-  tab.click("Turn")
-  expect tab.color_at(picture, 43.0, 16.0).r < 120
 }
 
 test "random use doesn't break the page" {

@@ -1,7 +1,9 @@
 // What the page does and says when a save can't be read, or has a move that isn't allowed.
 import test_tabs { BoundingBox, BrowserTab, css, role }
 import ./art/layout { site_middle }
-import ./player { Device, choose_pool, click_site, hand, open_page, open_pool, pixel_of, text_of }
+import ./player {
+  Device, choose_pool, click_site, hand, open_page, open_pool, patches, pixel_of, play, text_of,
+}
 import ./rules/earlier_saves { saved_before_hiding }
 import ./rules/eight_shapes
 import ./rules/hex { Hex }
@@ -41,6 +43,18 @@ test "play goes on from the last good move of a damaged save" {
   expect text_of(tab, "#tide") == "2 of 24"
 }
 
+test "a move that isn't allowed, or a choice of marks that can't be read, brings no message" {
+  set_time_limit(120s)
+  var damaged = first_moves(nine_shapes.cradle_106, 10)
+  damaged.moves[5].site = Hex(0, 0)
+  tab = open_pool(damaged)
+  tab.store(:local, "marks", "x")
+  tab.reload()
+  expect text_of(tab, "#score, #tide") == "15 | 5 of 24" and patches(tab) == "12 | 15 | 12"
+  expect hand(tab) == "Ledge | Knuckle | Slab" and tab.is_disabled("Redo")
+  expect tab.is_checked("Marks") and messages(tab) == ""
+}
+
 test "a game that's cut short is told of in sight, until a stone is laid" {
   set_time_limit(120s)
   (width, height) = each((1366, 768), (640, 360), (360, 640))
@@ -59,6 +73,20 @@ test "a game that's cut short is told of in sight, until a stone is laid" {
 test "one damaged best score is told of, and the game isn't blamed" {
   tab = open_pool(first_moves(nine_shapes.cradle_106, 23), bests: damaged_bests)
   expect text_of(tab, "#score, #tide") == "100 | 23 of 24" and messages(tab) == of_the_bests
+}
+
+test "each visit tells of damaged best scores, until a win replaces them" {
+  set_time_limit(120s)
+  whole = nine_shapes.cradle_106
+  tab = open_pool(first_moves(whole, 22), bests: damaged_bests)
+  expect messages(tab) == of_the_bests
+  play(tab, whole.moves[22..23])
+  expect messages(tab) == ""
+  tab.reload()
+  expect messages(tab) == of_the_bests
+  play(tab, whole.moves[23..])
+  tab.reload()
+  expect messages(tab) == "" and tab.stored(:local, "best") == `[["cradle",106]]`
 }
 
 table message_for(is_game_damaged: Bool, are_bests_damaged: Bool) -> Str {

@@ -2,11 +2,12 @@ import test_tabs { BrowserTab, css, wait }
 import ./art/layout { corner_point }
 import ./art/point { Point }
 import ./onlooker { color_at, look_at }
-import ./player { click_site, hand, open_pool, play, text_of }
+import ./player { click_site, hand, open_pool, patches, play, text_of }
 import ./rules/basin { open_sites, sites }
 import ./rules/eight_shapes
 import ./rules/game { Move, Record }
 import ./rules/hex { Hex }
+import ./rules/nine_shapes
 import ./rules/samples { first_moves }
 import ./rules/shrimp { Corner }
 import ./rules/stone { places_under }
@@ -73,6 +74,19 @@ test "the game is lost when a crust dies out, and Undo brings it back" {
     and text_of(tab, "#shore") == "The Cradle"
   tab.click("Undo")
   expect text_of(tab, ".outlook p") == "Sea mat would die out in 1 tide!"
+}
+
+test "a death at the last tide is a loss" {
+  set_time_limit(120s)
+  whole = nine_shapes.lost_at_the_last
+  tab = open_pool(first_moves(whole, 23))
+  expect text_of(tab, "#score") == "43" and patches(tab) == "1 | 47 | 99"
+  play(tab, whole.moves[23..])
+  expect text_of(tab, "#score, #tide") == "43 | 24 of 24" and patches(tab) == "0 | 63 | 89"
+  expect text_of(tab, ".ending h2") == "Sponge died out" and tab.count(css(".stars")) == 0
+  expect tab.stored(:local, "best") is none
+  tab.click("New pool")
+  expect tab.is_visible("This ends the game that you're playing.")
 }
 
 test "Try again deals the same stones" {

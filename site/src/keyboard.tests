@@ -6,7 +6,7 @@ import ./rules/eight_shapes
 import ./rules/game { Game, Move }
 import ./rules/hint { suggest }
 import ./rules/nine_shapes
-import ./rules/samples { first_moves, taken_back_to }
+import ./rules/samples { first_moves, record_of, taken_back_to }
 import ./rules/shore { Shore }
 
 with test_tabs
@@ -69,6 +69,19 @@ test "a hint lays the suggested stone, turned as suggested" {
   expect saved_record(tab).moves == record.moves + [hinted]
 }
 
+test "hints alone win The Chase" {
+  set_time_limit(240s)
+  tab = open_pool(record_of(:chase, :nine_shapes, 20878, []))
+  for _ in 0..24 {
+    for key in ["h", "enter"] { tab.press(key) }
+  }
+
+  expect first_moves(saved_record(tab), 3)
+    == record_of(:chase, :nine_shapes, 20878, [(0, 0, 2, -2), (0, 0, 1, 0), (0, 1, 1, -2)])
+  expect text_of(tab, "#shore, #score, .ending h2") == "The Chase · best 25 | 25 | All three lived!"
+  expect patches(tab) == "113 | 25 | 12"
+}
+
 // The keys that lead to each site that the arrows can reach.
 fn routes(open: [Hex], start: Hex) -> Map<Hex, List<Text>> {
   var found = Map<Hex, List<Text>>(), waiting: List<(Hex, List<Text>)> = [(start, [])]
@@ -98,6 +111,14 @@ test "the arrow keys reach a hole with stones all round it, and every site from 
   for key in routes(open, last_laid)[Hex(1, -1)] + ["enter"] { tab.press(key) }
   expect text_of(tab, ".scoreboard dd") == "40 | 4 | 16 of 24"
   expect patches(tab) == "17 | 44 | 17"
+}
+
+test "Right crosses the whole pool within its row" {
+  set_time_limit(120s)
+  tab = open_pool(nine_shapes.ringed_hole)
+  for key in ["left", "right", "enter"] { tab.press(key) }
+  expect saved_record(tab).moves[15].site == Hex(2, 0)
+  expect text_of(tab, "#score, #tide") == "40 | 16 of 24" and patches(tab) == "16 | 42 | 18"
 }
 
 test "the arrow keys can reach every open site" {

@@ -1,8 +1,11 @@
 // Keeping the game through a reload, and sharing it between tabs.
 import test_tabs
 import ./player { click_site, open_page, open_pool, play, saved_record, tap_site, text_of }
+import ./rules/earlier_saves { saved_before_triplets }
 import ./rules/eight_shapes
+import ./rules/nine_shapes
 import ./rules/samples { first_moves }
+import ./rules/save { write_save }
 
 with test_tabs
 
@@ -21,6 +24,23 @@ test "a first game is still there after a reload" {
   before = tab.screen()
   tab.reload()
   expect text_of(tab, "#tide") == "1 of 24" and tab.screen() == before
+}
+
+test "a game's moves are saved in the open with eight shapes, and hidden with nine" {
+  set_time_limit(120s)
+  moves = `"moves":[{"slot":0,"turns":1,"site":{"q":1,"r":1}}],`
+    + `"waiting":[{"slot":0,"turns":0,"site":{"q":-1,"r":1}}]`
+  nine = first_moves(nine_shapes.cradle_106, 2)
+  (opened, rest) = each(
+    (write_save(nine), `"moves":[],"waiting":[],"deal":"nine_shapes","hidden":{` + moves + "}}"),
+    (
+      saved_before_triplets(Record { ..nine, deal: :eight_shapes }),
+      moves + `,"deal":"eight_shapes"}`,
+    ),
+  )
+  tab = open_page(opened)
+  tab.press("u")
+  expect tab.stored(:local, "game") == `{"shore":"cradle","seed":20878,` + rest
 }
 
 test "a game in progress in any pool goes on to the same end" {
