@@ -5,8 +5,9 @@ import ./onlooker { color_at, look_at }
 import ./player { click_site, hand, open_pool, patches, play, text_of }
 import ./rules/basin { open_sites, sites }
 import ./rules/eight_shapes
-import ./rules/game { Move, Record }
+import ./rules/game { Move }
 import ./rules/hex { Hex }
+import ./rules/history { Record }
 import ./rules/nine_shapes
 import ./rules/samples { first_moves }
 import ./rules/shrimp { Corner }

@@ -13,8 +13,9 @@ import ./player {
 import ./rules/basin { laid_sites, sites }
 import ./rules/eight_shapes
 import ./rules/forecast { Forecast }
-import ./rules/game { Move, Record }
+import ./rules/game { Move }
 import ./rules/hex { Hex }
+import ./rules/history { Record }
 import ./rules/nine_shapes
 import ./rules/pool { Pool }
 import ./rules/samples { first_moves, taken_back_to }

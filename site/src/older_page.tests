@@ -4,7 +4,8 @@ import test_tabs { BrowserTab }
 import ./player { choose_pool, open_page, patches, play, saved_record, text_of }
 import ./rules/earlier_saves { saved_before_hiding, saved_before_triplets }
 import ./rules/eight_shapes
-import ./rules/game { Move, Record }
+import ./rules/game { Move }
+import ./rules/history { Record }
 import ./rules/nine_shapes
 import ./rules/samples { first_moves, taken_back_to }
 import ./rules/save { write_save }

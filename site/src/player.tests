@@ -3,8 +3,9 @@
 import test_tabs { BoundingBox, BrowserTab, css, open_blank_tab }
 import ./art/layout { scale_to_fit, site_middle }
 import ./art/point { Point }
-import ./rules/game { Move, Record }
+import ./rules/game { Move }
 import ./rules/hex { Hex }
+import ./rules/history { Record }
 import ./rules/save { read_save, write_save }
 import ./rules/shore { Shore }
 

@@ -2,11 +2,11 @@
 import locale
 import storage
 import ./rules/forecast { Forecast }
-import ./rules/game { Move, Record, Slot, hand_size }
+import ./rules/game { Move, Slot, hand_size }
 import ./rules/glimpse { glimpse_of }
 import ./rules/hex { Hex }
 import ./rules/hint { suggest }
-import ./rules/history
+import ./rules/history { Record }
 import ./rules/rewards { keep_best }
 import ./rules/save { read_save, write_save }
 import ./rules/shore { Shore }

@@ -1,5 +1,5 @@
 // Shows a finished game again, a tide at a time. It changes only what's shown, and not the game.
-import ./rules/game { Record }
+import ./rules/history { Record }
 import ./session
 
 // The tide that it has reached, while it's playing.

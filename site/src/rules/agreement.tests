@@ -2,9 +2,10 @@
 import random
 import ./deal { Deal }
 import ./forecast { Forecast }
-import ./game { Game, Move, Record }
+import ./game { Game, Move }
 import ./glimpse { glimpse_of }
 import ./hex { Hex }
+import ./history { Record }
 import ./marks { marks_for }
 import ./model { Cell, Model, Spot }
 import ./nine_shapes

@@ -1,7 +1,7 @@
 // The text that each earlier version of the page saved for a game. It's spelled out here, so that
 // no change to save.stet can change it too.
 import json
-import ./game { Record }
+import ./history { Record }
 
 pub fn saved_before_redo(record: Record) -> Text {
   require record.deal == :eight_shapes and record.waiting.is_empty()

@@ -1,7 +1,7 @@
 // Sample games with the deal from before the Triplets, which only a saved game still has. What the
 // tests expect of the first two was worked out by a separate program, and of the rest by
 // model.tests.
-import ./game { Record }
+import ./history { Record }
 import ./samples { record_of }
 
 const winning_moves = [

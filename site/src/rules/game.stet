@@ -1,7 +1,7 @@
 // A whole game: the hand, the moves, the score and the ending.
 import json { Json }
 import ./basin { is_open, with_stone }
-import ./deal { Deal, is_in_rounds_of_nine }
+import ./deal { Deal }
 import ./hex { Hex }
 import ./pool { Pool }
 import ./shore { Shore }
@@ -42,7 +42,7 @@ pub fn Game.new(shore: Shore, deal: Deal, seed: Int) -> Game {
 }
 
 // Before the first move, this is every stone in the order in which it comes.
-spec fn Game.stones(self) -> [Shape] { @hand[..] + @bag[..] }
+pub spec fn Game.stones(self) -> [Shape] { @hand[..] + @bag[..] }
 
 pub fn Game.tides(self) -> Int { @shrimp_by_tide.size }
 
@@ -121,66 +121,4 @@ pub fn Game.play(edit self, move: Move) -> Bool {
   @hand[move.slot] = @bag[@tides()]
   @shrimp_by_tide.push(shrimp_in(@pool).size)
   true
-}
-
-// All that it takes to play a game over again. Moves that were taken back are `waiting`, in the
-// order in which they'd be redone.
-pub data Record {
-  shore: Shore,
-  seed: Int,
-  moves: List<Move> = [],
-  waiting: List<Move> = [],
-  deal: Deal = :eight_shapes,
-}
-
-pub Record is Json
-
-pub fn Record.for_new_game(shore: Shore, seed: Int) -> Record {
-  claim result.shore == shore and result.seed == seed
-  claim result.moves.is_empty() and result.waiting.is_empty()
-  claim is_in_rounds_of_nine(result.replay().stones())
-
-  Record { shore, seed, deal: :nine_shapes }
-}
-
-pub proof fn every_pool_is_dealt_alike(one: Shore, other: Shore, seed: Int) {
-  claim Record.for_new_game(one, seed).replay().stones()
-    == Record.for_new_game(other, seed).replay().stones()
-}
-
-// It stops at a move that isn't allowed, which only a damaged record has.
-pub fn Record.replay(self) -> Game {
-  claim identical(result, game_after(@shore, @deal, @seed, @moves))
-  claim if @moves.get(result.tides()) is some(refused) { not result.allows(refused.site) }
-
-  var game = Game(@shore, @deal, @seed)
-  for i, move in @moves {
-    invariant game.tides() == i and identical(game, game_after(@shore, @deal, @seed, @moves[..i]))
-
-    proof a_refusal_ends_the_replay(@shore, @deal, @seed, @moves, i + 1)
-    if not game.play(move) { break }
-  }
-
-  game
-}
-
-// A move is only tried if all those before it were allowed.
-spec fn game_after(shore: Shore, deal: Deal, seed: Int, moves: [Move]) -> Game {
-  claim result.tides() <= moves.size
-
-  move = moves.last() else return Game(shore, deal, seed)
-  var game = game_after(shore, deal, seed, moves[..moves.size - 1])
-  if game.tides() == moves.size - 1 { _ = game.play(move) }
-  game
-}
-
-proof fn a_refusal_ends_the_replay(shore: Shore, deal: Deal, seed: Int, moves: [Move], count: Int) {
-  require 0 <= count <= moves.size
-
-  spec stopped = game_after(shore, deal, seed, moves[..count])
-  claim if stopped.tides() < count { identical(game_after(shore, deal, seed, moves), stopped) }
-
-  if count < moves.size {
-    a_refusal_ends_the_replay(shore, deal, seed, moves[..moves.size - 1], count)
-  }
 }

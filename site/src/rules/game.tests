@@ -1,5 +1,6 @@
 import random
 import ./basin { open_sites }
+import ./history { Record }
 
 fn move_to(q: Int, r: Int, slot: Slot = 0) -> Move { Move { slot, turns: 0, site: Hex(q, r) } }
 
@@ -39,9 +40,4 @@ test "any game ends by its last tide, and always has a move until then" (
   expect game.tides() == 24 or (game.tides() < 24 and game.is_lost())
   expect game.score() == score and record.replay() == game
   expect open_sites(game.pool).all(site => not game.allows(site))
-}
-
-test "a damaged record is played as far as its first bad move" {
-  moves: List<Move> = [move_to(-1, 0), move_to(-1, 0), move_to(-2, 0)]
-  expect Record { shore: :cradle, deal: :eight_shapes, seed: 1, moves }.replay().tides() == 1
 }

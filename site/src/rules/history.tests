@@ -1,7 +1,7 @@
 import ./eight_shapes
 import ./hex { Hex }
 import ./nine_shapes
-import ./samples { first_moves, taken_back_to }
+import ./samples { first_moves, record_of, taken_back_to }
 import ./save { read_save, write_save }
 
 test "Undo and then Redo gives back the same game, at every tide" {
@@ -55,6 +55,11 @@ test "a new move drops the waiting ones, even if it's the first of them" {
     taken_back_to(eight_shapes.winning(12), 9),
     eight_shapes.winning(12).moves[9],
   ) == eight_shapes.winning(10)
+}
+
+test "a damaged record is played as far as its first bad move" {
+  record = record_of(:cradle, :eight_shapes, 1, [(0, 0, -1, 0), (0, 0, -1, 0), (0, 0, -2, 0)])
+  expect record.replay().tides() == 1
 }
 
 test "a damaged record is redone only as far as its first bad move" {

@@ -1,5 +1,5 @@
 import ./eight_shapes
-import ./game { Record }
+import ./history { Record }
 
 // The sites that aren't plain, row by row.
 fn marked(record: Record, turns: Turns = 0, slot: Slot = 0) -> List<(Hex, Int, Omen?)> {

@@ -1,5 +1,6 @@
 // What a win earns: stars, and perhaps a best score.
-import ./game { Game, Record }
+import ./game { Game }
+import ./history { Record }
 import ./shore { Shore }
 
 // The scores at which a pool that has lived earns each of its stars.

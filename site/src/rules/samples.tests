@@ -1,8 +1,9 @@
 // Writing sample games, and cutting them short. The games are in eight_shapes.tests and
 // nine_shapes.tests, so that a test names the deal along with the game.
 import ./deal { Deal }
-import ./game { Move, Record }
+import ./game { Move }
 import ./hex { Hex }
+import ./history { Record }
 import ./shore { Shore }
 
 // Each move is a slot, its turns and a site.

@@ -1,7 +1,8 @@
 // The text that a game is saved as.
 import json { Json }
 import ./deal { Deal }
-import ./game { Move, Record }
+import ./game { Move }
+import ./history { Record }
 import ./shore { Shore }
 
 // A page from before the Triplets reads the first four fields, and deals eight shapes to whatever

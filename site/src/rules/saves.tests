@@ -2,7 +2,8 @@
 // that people have in progress. They're written out, since the model shares the game's shuffler.
 import ./earlier_saves { saved_before_hiding, saved_before_redo, saved_before_triplets }
 import ./eight_shapes
-import ./game { Game, Record }
+import ./game { Game }
+import ./history { Record }
 import ./nine_shapes
 import ./samples { first_moves, taken_back_to }
 import ./save { read_save }
