@@ -1,4 +1,6 @@
 import icons { Icon }
+import ./aiming
+import ./best_scores
 import ./ending { Ending }
 import ./hand { Hand }
 import ./help { FieldGuide, HowToPlay }
@@ -12,7 +14,7 @@ import ./site_marks { MarksSwitch }
 import ./stage { Stage }
 
 // Only a mouse aims by hovering. Otherwise a first tap would find the stone aimed, and lay it.
-claim never uses session.hover except [stage.follow]
+claim never uses aiming.hover except [stage.follow]
 
 var is_choosing_pool = false
 var is_reading_rules = false
@@ -58,7 +60,7 @@ view Heading() {
       <h1>"Three Rivals " <em>"Rock Pool"</em></h1>
       <p id="shore">
         {session.record.shore.label}
-        if session.best_score(session.record.shore) is some(best) { " · best {best}" }
+        if best_scores.of(session.record.shore) is some(best) { " · best {best}" }
       </p>
     </hgroup>
     <Scoreboard/>

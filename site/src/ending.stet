@@ -22,7 +22,7 @@ pub view Ending() {
     }
     <ShrimpChart/>
     <div class="buttons">
-      <button class="primary" on.click={session.start_again()}>"Try again"</button>
+      <button class="primary" on.click={session.try_again()}>"Try again"</button>
       <button on.click={time_lapse.toggle()}>
         if time_lapse.is_playing { "Stop watching" } else { "Watch it grow" }
       </button>

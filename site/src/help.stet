@@ -1,4 +1,4 @@
-// What the page says to teach the game: a coach for the first moves, a key, and the full rules.
+// What the page says to teach the game: tips for the first moves, a key, and the full rules.
 import browser
 import widgets/dialog
 import widgets/shortcuts
@@ -11,29 +11,12 @@ import ./rules/forecast { alarm_tides, forecast_tides }
 import ./rules/game { last_tide }
 import ./rules/stone { Shape, Stone }
 import ./rules/tide { crevice_tides, neck_tides }
-import ./session
-import ./wording { unread_message, warning_for }
 
-const first_tips: List<Text> = [
+pub const first_tips: List<Text> = [
   "Keep all three crusts alive for {last_tide} tides. Lay a stone on any + to bring the first.",
   "As you aim, arrows show where the crusts will grow, and blue rings show new shrimp.",
   "A survivor in a crevice can start a new spiral, and spirals bring shrimp.",
 ]
-
-pub view Coach() {
-  live unread = unread_message(session.has_unread_game, session.has_unread_bests)
-
-  <div class="notices">
-    if @unread is some(message) { <p class="unread" role="alert">{message}</p> }
-
-    // The outlook has the same warning, but on a phone that can be out of sight.
-    if session.forecast.raises_alarm() and warning_for(session.forecast) is some(warning) {
-      <p class="coach alarm" aria-hidden="true">{warning}</p>
-    } else if @unread is none and first_tips.get(session.game.tides()) is some(tip) {
-      <p class="coach">{tip}</p>
-    }
-  </div>
-}
 
 pub view FieldGuide() {
   <ul class="guide" aria-label="Field guide">

@@ -1,15 +1,8 @@
 import test_tabs { css }
-import ./player { open_pool, play, text_of }
+import ./player { open_pool, text_of }
 import ./rules/eight_shapes
 
 with test_tabs
-
-test "the coach gives the goal, and leaves after three stones" {
-  tab = open_pool(eight_shapes.unplayed)
-  expect text_of(tab, ".coach").starts_with("Keep all three crusts alive for 24 tides.")
-  play(tab, eight_shapes.winning(3).moves)
-  expect tab.count(css(".coach")) == 0
-}
 
 test "keys don't reach the game while the rules are open" {
   tab = open_pool(eight_shapes.winning(2))

@@ -1,6 +1,9 @@
 // Playing by the keyboard.
 import unicode
 import widgets/shortcuts { Command }
+import ./aiming
+import ./hand
+import ./looking_ahead
 import ./rules/aim { Arrow, next_site }
 import ./rules/basin { open_sites }
 import ./rules/game { Slot }
@@ -13,7 +16,7 @@ pub type Deed =
   | turn(Int)
   | aim(Arrow)
   | step_ahead(Int)
-  | let_go
+  | reset_aim_and_return_to_now
   | undo
   | redo
   | hint
@@ -35,7 +38,11 @@ pub const commands: List<Command<Deed>> = [
   Command { id: :aim(:down), label: "Aim down", keys: "down" },
   Command { id: :step_ahead(1), label: "Look a tide ahead", keys: "f" },
   Command { id: :step_ahead(-1), label: "Look a tide back", keys: "shift+f" },
-  Command { id: :let_go, label: "Stop aiming, and return to now", keys: "escape" },
+  Command {
+    id: :reset_aim_and_return_to_now,
+    label: "Stop aiming, and return to now",
+    keys: "escape",
+  },
 ]
 
 var listener = shortcuts.Listener()
@@ -63,15 +70,15 @@ fn key_by_place(event: KeyEvent) -> Text? {
 pub fn handle(event: KeyEvent) {
   deed = deed_for(edit @listener, event) else return
   match deed {
-    :pick(slot) => session.pick(slot)
-    :turn(sixths) => session.turn(sixths)
+    :pick(slot) => hand.pick(slot)
+    :turn(sixths) => hand.turn(sixths)
     :aim(arrow) => aim(arrow)
     :step_ahead(_) if session.game.is_over() => return
-    :step_ahead(step) => session.step_ahead(step)
-    :let_go => session.let_go()
+    :step_ahead(step) => looking_ahead.step(step)
+    :reset_aim_and_return_to_now => session.reset_aim_and_return_to_now()
     :undo => session.undo()
     :redo => session.redo()
-    :hint => session.show_hint()
+    :hint => aiming.show_hint()
     :toggle_marks => site_marks.toggle()
   }
 
@@ -80,6 +87,6 @@ pub fn handle(event: KeyEvent) {
 }
 
 fn aim(arrow: Arrow) {
-  from = session.planned_move?.site else session.game.last_laid?.0 else Hex {}
-  if next_site(open_sites(session.game.pool), from, arrow) is some(site) { session.hold(site) }
+  from = aiming.aimed_move?.site else session.game.last_laid?.0 else Hex {}
+  if next_site(open_sites(session.game.pool), from, arrow) is some(site) { aiming.pin(site) }
 }

@@ -2,6 +2,7 @@
 import browser
 import widgets/dialog
 import ./art/stones { draw_small_pool }
+import ./best_scores
 import ./rules/history { has_moves_to_lose }
 import ./rules/shore { Shore }
 import ./session
@@ -21,7 +22,7 @@ pub view NewPool(on.close) {
         <button
           class="plain"
           on.click={
-            session.start(choice, @uses_todays_stones)
+            session.start_new_game(choice, @uses_todays_stones)
             on.close()
           }
         >
@@ -32,7 +33,7 @@ pub view NewPool(on.close) {
           <span>
             <b>{choice.label}</b>
             <small>{choice.description}</small>
-            if session.best_score(choice) is some(best) {
+            if best_scores.of(choice) is some(best) {
               <small class="best">"Your best: {best}"</small>
             }
           </span>

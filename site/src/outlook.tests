@@ -15,7 +15,7 @@ test "the outlook warns of a crust that's about to die out" {
   tab = open_pool(eight_shapes.unplayed)
   play(tab, eight_shapes.losing(7).moves)
   expect text_of(tab, ".outlook p") == "Sea mat would die out in 3 tides!"
-  expect text_of(tab, ".coach") == "Sea mat would die out in 3 tides!"
+  expect text_of(tab, ".notices p") == "Sea mat would die out in 3 tides!"
   expect text_of(tab, ".outlook li small") == "Tide 8 | Tide 9 | Tide 10"
 }
 

@@ -2,12 +2,12 @@
 import math { tau }
 import ./art/crust { colors_of }
 import ./art/point { Point }
+import ./looking_ahead
 import ./rules/species { Species }
-import ./session
 import ./time_lapse
 
 pub view Rivals() {
-  live pool = session.glimpse?.pool else time_lapse.shown.pool
+  live pool = looking_ahead.glimpse?.pool else time_lapse.shown.pool
   live total = Species.all.sum(species => @pool.cover(species))
 
   <section class="rivals" aria-label="The three rivals">

@@ -190,7 +190,7 @@ test "any wide window shows all that a move takes, along with a tip, an alarm or
   )
   tab.store(:local, "best", `[["islands",140]]`)
   for key in ["up", "f"] { tab.press(key) }
-  expect tab.is_visible(css(".coach"))
+  expect tab.is_visible(css(".notices p"))
   for (width, height) in wide_windows() { expect_a_move_needs_no_scrolling(tab, width, height) }
 }
 

@@ -1,16 +1,15 @@
-// The game that's being played, the stone that the player is holding, and the tide that's shown.
+// The game that's being played, and every way in which the player changes it.
 import locale
 import storage
-import ./rules/forecast { Forecast }
-import ./rules/game { Move, Slot, hand_size }
-import ./rules/glimpse { glimpse_of }
-import ./rules/hex { Hex }
-import ./rules/hint { suggest }
+import ./aiming
+import ./best_scores
+import ./hand
+import ./looking_ahead
+import ./notices
+import ./rules/game { Move }
 import ./rules/history { Record }
-import ./rules/rewards { keep_best }
 import ./rules/save { read_save, write_save }
 import ./rules/shore { Shore }
-import ./rules/stone { Turns }
 
 var first_record = Record.for_new_game(:cradle, todays_seed())
 
@@ -20,38 +19,14 @@ live saved = storage.slot(
   @first_record,
   from_text: read_save,
   to_text: write_save,
-  on.outside_change: put_down(),
+  on.outside_change: reset_hand_and_aim_and_return_to_now(),
 )
 
+pub live is_save_unreadable = @saved.is_unreadable
 pub live record = @saved.value
 pub live game = @record.replay()
+pub live can_undo = @game.tides() > 0
 pub live can_redo = history.next_move(@record) is not none
-
-live best_scores = storage.slot("best", Map<Shore, Int>())
-
-// The player is told what couldn't be read, until they lay a stone or choose a pool.
-var has_moved_on = false
-pub live has_unread_game = @saved.is_unreadable and not @has_moved_on
-pub live has_unread_bests = @best_scores.is_unreadable and not @has_moved_on
-
-pub var slot: Slot = 0
-pub var turns: [Turns; hand_size] = [0; hand_size]
-
-// A mouse aims only while it hovers. A tap, a key or a hint holds a site, and the aim comes back to
-// that when the mouse moves on.
-var hovered: Hex? = none
-var held: Hex? = none
-
-pub live planned_move = move_to(@hovered) else move_to(@held)
-pub live can_confirm = move_to(@held) is not none
-
-pub live idle_forecast = Forecast(@game, none)
-pub live forecast = Forecast(@game, @planned_move)
-
-// How far ahead the player has asked to look. It outlasts a forecast that's too short for it.
-var wanted_ahead = 0
-pub live glimpse = glimpse_of(@game, @forecast, @wanted_ahead)
-pub live shown_ahead = @glimpse?.tides_ahead else 0
 
 // Everyone gets the same stones on the same day, so friends can compare their scores.
 fn todays_seed() -> Int {
@@ -59,74 +34,18 @@ fn todays_seed() -> Int {
   today.day_number()
 }
 
-fn move_to(aim: Hex?) -> Move? {
-  site = try aim
-  if not @game.allows(site) { return none }
-  Move { slot: @slot, turns: @turns[@slot], site }
-}
-
-pub fn hover(site: Hex?) { @hovered = site }
-pub fn stop_hovering() { @hovered = none }
-
-// A finger or a pen doesn't hover, so its first tap aims and its second lays the stone.
-pub fn press(site: Hex?) {
-  if site == @planned_move?.site { lay() } else { hold(site) }
-}
-
-pub fn hold(site: Hex?) {
-  @held = site
-  @hovered = none
-}
-
-// Stops aiming and returns to now, as every change to the game does.
-pub fn let_go() {
-  claim never uses Storage
-
-  hold(none)
-  @wanted_ahead = 0
-}
-
-// Choosing the tide that's shown returns to now.
-pub fn look_ahead(tides: Int) {
-  claim never uses Storage
-
-  @wanted_ahead = if tides == @shown_ahead { 0 } else { tides }
-}
-
-pub fn step_ahead(step: Int) {
-  claim never uses Storage
-
-  next = @shown_ahead + step
-  if 0 <= next <= @forecast.pools.size { @wanted_ahead = next }
-}
-
-pub fn show_hint() {
-  move = suggest(@game) else return
-  @slot = move.slot
-  @turns[move.slot] = move.turns
-  hold(move.site)
-}
-
-// Picking the stone that's already picked turns it.
-pub fn pick(picked: Slot) {
-  if picked == @slot { turn(1) } else { @slot = picked }
-}
-
-pub fn turn(sixths: Int) { @turns[@slot] = (@turns[@slot] + sixths).floor_mod(6) }
-
 pub fn lay() {
-  move = @planned_move else return
+  move = aiming.aimed_move else return
   @saved.set(history.with_new_move(@record, move))
   finish_move(move)
 }
 
 // The stone comes back to the hand, turned as it was.
 pub fn undo() {
-  if @game.tides() == 0 { return }
+  if not @can_undo { return }
   move = @saved.change(it => history.undo(edit it)) else return
-  @slot = move.slot
-  @turns[move.slot] = move.turns
-  let_go()
+  hand.pick_and_turn_for(move)
+  reset_aim_and_return_to_now()
 }
 
 pub fn redo() {
@@ -136,30 +55,34 @@ pub fn redo() {
 }
 
 fn finish_move(move: Move) {
-  @has_moved_on = true
-  @turns[move.slot] = 0
-  let_go()
-  if @game.is_won() { save_best(@record) }
+  notices.dismiss_unread_message()
+  hand.reset_turns_of(move.slot)
+  reset_aim_and_return_to_now()
+  if @game.is_won() { best_scores.file(@record) }
 }
 
-pub fn start(shore: Shore, uses_todays_stones: Bool) {
+pub fn start_new_game(shore: Shore, uses_todays_stones: Bool) {
   seed = if uses_todays_stones { todays_seed() } else { Random.below(1_000_000_000) }
   @saved.set(Record.for_new_game(shore, seed))
-  @has_moved_on = true
-  put_down()
+  notices.dismiss_unread_message()
+  reset_hand_and_aim_and_return_to_now()
 }
 
-pub fn start_again() {
+pub fn try_again() {
   @saved.change(it => history.undo_all(edit it))
-  put_down()
+  reset_hand_and_aim_and_return_to_now()
 }
 
-pub fn best_score(shore: Shore) -> Int? { @best_scores.value.get(shore) }
+// Escape does this, and so does every change to the game.
+pub fn reset_aim_and_return_to_now() {
+  claim never uses Storage
 
-fn save_best(finished: Record) { @best_scores.change(it => keep_best(edit it, finished)) }
+  aiming.pin(none)
+  looking_ahead.return_to_now()
+}
 
-fn put_down() {
-  @slot = 0
-  @turns = [0; hand_size]
-  let_go()
+// This is for a change that may bring a whole new hand.
+fn reset_hand_and_aim_and_return_to_now() {
+  hand.reset()
+  reset_aim_and_return_to_now()
 }

@@ -3,6 +3,7 @@ import test_tabs
 import ./player { click_site, open_page, open_pool, play, saved_record, tap_site, text_of }
 import ./rules/earlier_saves { saved_before_triplets }
 import ./rules/eight_shapes
+import ./rules/hex { Hex }
 import ./rules/nine_shapes
 import ./rules/samples { first_moves }
 import ./rules/save { write_save }

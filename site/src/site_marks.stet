@@ -1,5 +1,6 @@
 // The marks on the open sites, and the switch that turns them off.
 import storage
+import ./hand
 import ./rules/marks { marks_for }
 import ./session
 
@@ -7,7 +8,7 @@ live are_on = storage.slot("marks", true)
 
 // This takes a forecast for each site, so it doesn't read the aim, which changes far more often.
 pub live shown = if @are_on.value {
-  marks_for(session.game, session.slot, session.turns[session.slot])
+  marks_for(session.game, hand.picked, hand.turns[hand.picked])
 } else {
   Map()
 }

@@ -1,10 +1,13 @@
 // The canvas that shows the pool.
 import browser
+import ./aiming
 import ./art/guides { Guides }
 import ./art/layout { point_under, site_at }
 import ./art/painter { Painter }
 import ./art/point { Point }
-import ./help { Coach }
+import ./hand
+import ./looking_ahead
+import ./notices { Notices }
 import ./rules/basin { open_sites }
 import ./rules/hex { Hex }
 import ./session
@@ -14,9 +17,9 @@ import ./time_lapse
 live guides = Guides {
   open_sites: if session.game.is_over() { [] } else { open_sites(session.game.pool) },
   marks: site_marks.shown,
-  held: session.planned_move.map(move => (move.site, session.game.stone_for(move))),
-  forecast: session.forecast,
-  glimpse: session.glimpse,
+  aimed: aiming.aimed_move.map(move => (move.site, session.game.stone_for(move))),
+  forecast: aiming.forecast,
+  glimpse: looking_ahead.glimpse,
 }
 
 fn size_in_pixels(canvas: HTMLCanvasElement) -> Point {
@@ -41,17 +44,17 @@ fn site_under(event: PointerEvent) -> Hex? {
 }
 
 fn follow(event: PointerEvent) {
-  claim if event.touch or event.pen { session.hover never called } else { session.hover called }
+  claim if event.touch or event.pen { aiming.hover never called } else { aiming.hover called }
 
-  if not event.touch and not event.pen { session.hover(site_under(event)) }
+  if not event.touch and not event.pen { aiming.hover(site_under(event)) }
 }
 
 // A click that no pointer made, as a screen reader's may be, has no real position. Its count is
 // 0, or missing altogether in a plain Event.
 fn click(event: PointerEvent) {
-  claim if event.click_count > 0 { session.press called } else { session.lay called }
+  claim if event.click_count > 0 { aiming.press called } else { session.lay called }
 
-  if event.click_count > 0 { session.press(site_under(event)) } else { session.lay() }
+  if event.click_count > 0 { aiming.press(site_under(event)) } else { session.lay() }
 }
 
 // A key may still be down from pressing Hint, which gives the pool the focus.
@@ -60,25 +63,25 @@ fn lay_by_key(event: KeyEvent) {
 }
 
 pub view Stage() {
-  <div class="stage" class.ahead={session.shown_ahead > 0}>
+  <div class="stage" class.ahead={looking_ahead.shown_ahead > 0}>
     <canvas
       id="pool"
-      class.aiming={session.planned_move is not none}
+      class.aiming={aiming.aimed_move is not none}
       role="button"
       tabindex="0"
       aria-label="The pool. Aim with the arrow keys, and press to lay the stone."
       on.mount={await animate(element)}
       on.pointerdown={follow(event)}
       on.pointermove={follow(event)}
-      on.pointerleave={session.stop_hovering()}
+      on.pointerleave={aiming.stop_hovering()}
       on.click={click(event)}
       on.keydown.enter={lay_by_key(event)}
       on.keydown.space.prevent={lay_by_key(event)}
-      on.contextmenu.prevent={session.turn(1)}
+      on.contextmenu.prevent={hand.turn(1)}
     ></canvas>
-    <Coach/>
+    <Notices/>
     <ShownTide/>
-    if session.can_confirm {
+    if aiming.is_pinned {
       <button class="primary confirm" on.click={session.lay()}>"Lay stone"</button>
     }
   </div>
@@ -86,7 +89,7 @@ pub view Stage() {
 
 // It's there even for now, unseen, so that a screen reader hears each change.
 view ShownTide() {
-  live ahead = session.shown_ahead
+  live ahead = looking_ahead.shown_ahead
 
   <p id="shown-tide" role="status" class.sr-only={@ahead == 0}>
     if @ahead == 0 {

@@ -17,14 +17,14 @@ import ./stones { draw_tops }
 pub data Guides {
   open_sites: List<Hex>,
   marks: Map<Hex, Mark>,
-  held: (Hex, Stone)?,
+  aimed: (Hex, Stone)?,
   forecast: Forecast,
   glimpse: Glimpse?,
 }
 
 // The stone that's being aimed, and what its tide would do.
 pub fn draw_preview(pen: Pen, guides: Guides, time: F64) {
-  (site, stone) = guides.held else return
+  (site, stone) = guides.aimed else return
   outline_stone(pen, site)
   draw_tops(pen, with_stone(Pool {}, site, stone))
   for advance in guides.forecast.next_advances { draw_arrow(pen, advance) }
@@ -33,7 +33,7 @@ pub fn draw_preview(pen: Pen, guides: Guides, time: F64) {
 
 // While looking ahead, the aimed stone is already in the pool that's drawn.
 pub fn draw_outlines(pen: Pen, guides: Guides, glimpse: Glimpse) {
-  if guides.held is some((site, _)) { outline_stone(pen, site) }
+  if guides.aimed is some((site, _)) { outline_stone(pen, site) }
   for place in glimpse.changed { outline_patch(pen, place) }
 
   // A ring comes so near its patch's edge that an outline would hide a piece of it.
