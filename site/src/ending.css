@@ -19,7 +19,7 @@ figcaption { margin-top: 4px; color: var(--muted-foreground); font-size: 0.8rem 
   figure svg { max-height: 40px }
   figcaption { margin-top: 0 }
   .buttons { gap: 4px }
-  .buttons button { min-height: 40px; padding-inline: 4px }
+  .buttons :global(button) { min-height: 40px; padding-inline: 4px }
 }
 
 /* This width leaves out the ending's own padding. */

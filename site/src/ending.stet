@@ -1,9 +1,9 @@
 // How the game went, once it's over.
-import icons { Icon }
 import ./rules/game { last_tide }
 import ./rules/rewards { next_star_score, stars_for }
 import ./session
 import ./time_lapse
+import ./undo_redo { UndoAndRedo }
 import ./wording { names_of }
 
 pub view Ending() {
@@ -26,10 +26,7 @@ pub view Ending() {
       <button on.click={time_lapse.toggle()}>
         if time_lapse.is_playing { "Stop watching" } else { "Watch it grow" }
       </button>
-      <button on.click={session.undo()}><Icon name={icons.undo_2}/>"Undo"</button>
-      <button disabled={not session.can_redo} on.click={session.redo()}>
-        <Icon name={icons.redo_2}/>"Redo"
-      </button>
+      <UndoAndRedo/>
     </div>
   </section>
 }

@@ -1,6 +1,6 @@
 .hand { display: grid; gap: 8px }
 .stones, .tools { display: grid; grid-auto-flow: column; grid-auto-columns: 1fr; gap: 8px }
-.tools button { gap: 4px; padding-inline: 0; font-size: 0.875rem }
+.tools :global(button) { gap: 4px; padding-inline: 0; font-size: 0.875rem }
 
 .stones button {
   display: grid;
@@ -27,7 +27,7 @@
   .hand, .stones, .tools { gap: 4px }
   .stones button { display: flex; align-items: center; padding: 0 2px 0 0; border-radius: 10px; font-size: 0.75rem }
   .stones canvas { width: 48px; height: 48px; margin-inline: -4px }
-  .tools button { min-height: 40px }
+  .tools :global(button) { min-height: 40px }
 }
 
 @container (width < 16.5rem) {

@@ -6,6 +6,7 @@ import ./art/stones { draw_loose_stone }
 import ./rules/game { Move, Slot, hand_size }
 import ./rules/stone { Stone, Turns }
 import ./session
+import ./undo_redo { UndoAndRedo }
 
 pub var picked: Slot = 0
 pub var turns: [Turns; hand_size] = [0; hand_size]
@@ -53,12 +54,7 @@ pub view Hand() {
       >
         <Icon name={icons.lightbulb}/>"Hint"
       </button>
-      <button disabled={not session.can_undo} on.click={session.undo()}>
-        <Icon name={icons.undo_2}/>"Undo"
-      </button>
-      <button disabled={not session.can_redo} on.click={session.redo()}>
-        <Icon name={icons.redo_2}/>"Redo"
-      </button>
+      <UndoAndRedo/>
     </div>
   </section>
 }
