@@ -3,7 +3,7 @@ import browser
 import widgets/dialog
 import widgets/shortcuts
 import ./art/point { Point }
-import ./art/shapes { fresh_pen }
+import ./art/shapes { fresh_pen, keep_drawn }
 import ./art/shrimp_art { draw_shrimp }
 import ./art/stones { draw_loose_stone }
 import ./keyboard
@@ -21,7 +21,10 @@ pub const first_tips: List<Text> = [
 pub view FieldGuide() {
   <ul class="guide" aria-label="Field guide">
     <li>
-      <canvas aria-hidden="true" on.mount={keep_portrait_drawn(element)}></canvas>
+      <canvas
+        aria-hidden="true"
+        on.mount={keep_drawn(element, () => draw_portrait(element))}
+      ></canvas>
       <span>
         <b>"Shrimp"</b>" settle where all three colors meet. Each scores a point at every tide."
       </span>
@@ -44,11 +47,6 @@ pub view FieldGuide() {
 
 view Specimen(stone: Stone) {
   <canvas aria-hidden="true" on.mount={draw_loose_stone(element, stone)}></canvas>
-}
-
-fn keep_portrait_drawn(canvas: HTMLCanvasElement) {
-  draw_portrait(canvas)
-  canvas.on_contextrestored(_ => draw_portrait(canvas))
 }
 
 fn draw_portrait(canvas: HTMLCanvasElement) {

@@ -8,7 +8,8 @@ import ../rules/species { Species }
 import ../rules/tide { crevice_tides }
 import ./layout { patch_middle, patch_outline }
 import ./shapes {
-  Pen, add_circle, add_line, add_polygon, fill, fill_circle, fill_polygon, lump, stroke,
+  Pen, add_circle, add_line, add_polygon, fill, fill_circle, fill_polygon, golden_angle, lump,
+  stroke,
 }
 import ./point { Point }
 
@@ -71,9 +72,8 @@ fn draw_mound(pen: Pen, place: Hex) {
   stroke(pen, "rgb(60 20 20 / 0.08)", 2.0)
 }
 
-// Spots that are spread evenly over a patch, as a sunflower's seeds are.
+// Spots that are spread evenly over a patch.
 fn spots(middle: Point, count: Int) -> List<Point> {
-  golden_angle = 2.39996
   List.filled_by(count, i => {
     reach = 20.0 * ((F64(i) + 0.4) / F64(count)).sqrt()
     middle + Point.polar(F64(i) * golden_angle + middle.noise(0) * tau, reach)

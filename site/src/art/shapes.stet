@@ -5,6 +5,12 @@ import ./point { Point }
 
 pub type Pen = CanvasRenderingContext2D
 
+// The dark edge that keeps a number or a mark clear of whatever is behind it.
+pub const ink = "#0d1822"
+
+// Things that are each turned this far from the last spread evenly, as a sunflower's seeds do.
+pub const golden_angle = 2.39996
+
 // The `add_` functions add to the current path, so that many shapes can be filled as one.
 pub fn add_circle(pen: Pen, middle: Point, radius: F64) {
   pen.move_to(middle.x + radius, middle.y)
@@ -65,6 +71,19 @@ pub fn fill_polygon(pen: Pen, corners: [Point], color: Str, rounding: F64 = 0.0)
   fill(pen, color)
 }
 
+// `foot` is the middle of the text's baseline.
+pub fn draw_outlined_text(pen: Pen, text: Str, foot: Point, color: Str, size: Int, edge: F64) {
+  pen.save()
+  pen.font = "bold {size}px system-ui, sans-serif"
+  pen.text_align = :center
+  pen.stroke_style = ink
+  pen.line_width = edge
+  pen.stroke_text(text, foot.x, foot.y)
+  pen.fill_style = color
+  pen.fill_text(text, foot.x, foot.y)
+  pen.restore()
+}
+
 // An uneven ring of points, which makes a pebble once it's rounded.
 pub fn lump(middle: Point, radius: F64, sides: Int = 7) -> List<Point> {
   List.filled_by(sides, i => {
@@ -81,4 +100,11 @@ pub fn fresh_pen(canvas: HTMLCanvasElement, size: Point, scale: F64) -> Pen {
   pen.translate(size.x / 2.0, size.y / 2.0)
   pen.scale(scale, scale)
   pen
+}
+
+// Draws now, and again whenever the browser has wiped the canvas, as it does when its graphics are
+// reset.
+pub fn keep_drawn(canvas: HTMLCanvasElement, draw: later nonblocking fn()) {
+  draw()
+  canvas.on_contextrestored(_ => draw())
 }

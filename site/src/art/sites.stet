@@ -5,9 +5,11 @@ import ../rules/hex { Hex }
 import ../rules/marks { Mark, Omen }
 import ./layout { site_middle, site_outline }
 import ./point { Point }
-import ./shapes { Pen, add_line, fill, fill_circle, fill_polygon, stroke }
+import ./shapes { Pen, add_line, draw_outlined_text, fill, fill_circle, fill_polygon, ink, stroke }
 
-const ink = "#0d1822"
+// These match the forecast's gains and losses, which style.css colors.
+const gain_color = "#8ff0b0"
+const loss_color = "#ff9d94"
 
 pub fn draw_open_site(pen: Pen, site: Hex, mark: Mark) {
   fill_polygon(pen, site_outline(site, 8.0), "rgb(160 230 245 / 0.07)", rounding: 0.15)
@@ -31,17 +33,8 @@ fn draw_plus(pen: Pen, middle: Point) {
 }
 
 fn draw_gain(pen: Pen, middle: Point, gain: Int) {
-  (text, color) = if gain > 0 { ("+{gain}", "#8ff0b0") } else { ("−{-gain}", "#ff9d94") }
-  baseline = middle.y + 18.0
-  pen.save()
-  pen.font = "bold 50px system-ui, sans-serif"
-  pen.text_align = :center
-  pen.stroke_style = ink
-  pen.line_width = 7
-  pen.stroke_text(text, middle.x, baseline)
-  pen.fill_style = color
-  pen.fill_text(text, middle.x, baseline)
-  pen.restore()
+  (text, color) = if gain > 0 { ("+{gain}", gain_color) } else { ("−{-gain}", loss_color) }
+  draw_outlined_text(pen, text, middle + Point(0.0, 18.0), color, 50, 7.0)
 }
 
 fn draw_omen(pen: Pen, middle: Point, omen: Omen) {

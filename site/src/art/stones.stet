@@ -9,7 +9,7 @@ import ./crust { draw_crust, draw_survivor }
 import ./layout { site_middle, site_of, stone_radius }
 import ./point { Point, average }
 import ./rock { draw_crevice, draw_ridge, draw_seam, draw_slab, draw_slab_side }
-import ./shapes { Pen, add_box_round, fresh_pen }
+import ./shapes { Pen, add_box_round, fresh_pen, keep_drawn }
 
 pub fn draw_stones(pen: Pen, pool: Pool) {
   for site in laid_sites(pool) { draw_slab_side(pen, site) }
@@ -51,10 +51,9 @@ pub fn draw_tops(pen: Pen, pool: Pool) {
   }
 }
 
-// Keeps a few stones drawn on a small canvas of their own, even if the browser wipes it.
+// Keeps a few stones drawn on a small canvas of their own.
 pub fn draw_small_pool(canvas: HTMLCanvasElement, pool: Pool) {
-  draw_to_fit(canvas, pool)
-  canvas.on_contextrestored(_ => draw_to_fit(canvas, pool))
+  keep_drawn(canvas, () => draw_to_fit(canvas, pool))
 }
 
 fn draw_to_fit(canvas: HTMLCanvasElement, pool: Pool) {

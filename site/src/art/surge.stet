@@ -6,7 +6,7 @@ import ../rules/shrimp { Corner }
 import ./layout { corner_point, patch_middle }
 import ./point { Point }
 import ./scenery { water_outline }
-import ./shapes { Pen, add_circle, add_polygon, stroke }
+import ./shapes { Pen, add_circle, add_polygon, draw_outlined_text, stroke }
 import ./shrimp_art { draw_shrimp, draw_shrimp_at }
 
 pub const growth_ends = 1.0
@@ -76,12 +76,6 @@ fn draw_point_scored(pen: Pen, corner: Point, age: F64) {
   y = corner.y - 24.0 - 34.0 * ease(age, 0.7, surge_ends)
   pen.save()
   pen.global_alpha = ease(age, 0.8, 1.0) - ease(age, 1.4, surge_ends)
-  pen.font = "bold 30px system-ui, sans-serif"
-  pen.text_align = :center
-  pen.stroke_style = "#0d1822"
-  pen.line_width = 6
-  pen.stroke_text("+1", corner.x, y)
-  pen.fill_style = "white"
-  pen.fill_text("+1", corner.x, y)
+  draw_outlined_text(pen, "+1", Point(corner.x, y), "white", 30, 6.0)
   pen.restore()
 }

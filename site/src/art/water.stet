@@ -1,14 +1,14 @@
 // What moves in the water. Each of these depends only on the time, which is in seconds.
 import browser
 import math { pi, tau }
-import ./shapes { Pen, add_polygon, fill_polygon, stroke }
+import ./shapes { Pen, add_polygon, fill_polygon, golden_angle, stroke }
 import ./point { Point }
 import ./scenery { shoreline }
 
 // Wavering loops of sunlight on the floor.
 pub fn draw_sunlight(pen: Pen, time: F64) {
   for i in 0..46 {
-    middle = Point.polar(F64(i) * 2.39996, 68.0 * (F64(i) + 0.5).sqrt())
+    middle = Point.polar(F64(i) * golden_angle, 68.0 * (F64(i) + 0.5).sqrt())
     phase = time * 0.6 + middle.noise(0) * tau
     loop_of_light = List.filled_by(6, side => {
       angle = F64(side) * tau / 6.0 + F64(i)
