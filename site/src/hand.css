@@ -15,22 +15,6 @@
   font-size: 0.85rem;
 }
 
-.stones button:hover { border-color: #ffffff30 }
+.stones button:hover { border-color: var(--hover-edge) }
 .stones button[aria-pressed="true"] { border-color: var(--foam); background: #12455e; color: white }
 .stones canvas { width: 80px; height: 80px }
-
-@media (max-height: 780px) {
-  .stones canvas { width: 60px; height: 60px }
-}
-
-@media (max-width: 50em), (max-height: 600px) {
-  .hand, .stones, .tools { gap: 4px }
-  .stones button { display: flex; align-items: center; padding: 0 2px 0 0; border-radius: 10px; font-size: 0.75rem }
-  .stones canvas { width: 48px; height: 48px; margin-inline: -4px }
-  .tools :global(button) { min-height: 40px }
-}
-
-@container (width < 16.5rem) {
-  .stones button { display: grid; padding: 0 }
-  .tools { grid-auto-flow: row; grid-template-columns: 1fr 1fr }
-}

@@ -13,6 +13,9 @@
   border: 2px solid transparent;
   border-radius: 14px;
   background: var(--inset);
+
+  /* This keeps the focus below the heading: about 90px with a warning of two lines, its shadow's
+     16px, and the dialog's padding of 24px. */
   scroll-margin-top: 8.125rem;
 }
 

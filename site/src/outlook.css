@@ -16,29 +16,11 @@ li button {
   white-space: nowrap;
 }
 
-li button:hover { border-color: #ffffff30 }
+li button:hover { border-color: var(--hover-edge) }
 li button[aria-pressed="true"] { border-color: var(--ahead); background: var(--ahead-inset) }
 b { font-size: 1.25rem; font-weight: 600; line-height: 1.3 }
 sup { font-size: 0.85rem; line-height: 0; vertical-align: 0.2em }
 p { margin: 0; color: var(--muted-foreground); font-size: 0.9rem }
-.gain { color: #8ff0b0 }
+.gain { color: var(--gain) }
 .death { color: var(--foreground); font-weight: 700 }
-.loss { color: #ff9d94; font-weight: 700 }
-
-@media (max-width: 50em), (max-height: 940px) {
-  .outlook, ol { gap: 4px }
-  li button { padding: 1px 6px; line-height: 1.2 }
-}
-
-@media (max-width: 50em), (max-height: 600px) {
-  .outlook, ol { gap: 3px }
-  h2 { font-size: 1rem; line-height: 1.1 }
-  li button { min-height: 0; padding: 0 4px; border-radius: 8px }
-  li small, sup { font-size: 0.75rem }
-  b { font-size: 1rem; line-height: 1.1 }
-  p { font-size: 0.8rem; line-height: 1.2 }
-}
-
-@container (width < 16.5rem) {
-  ol { grid-template: repeat(3, 1fr) / repeat(3, 1fr) }
-}
+.loss { color: var(--loss); font-weight: 700 }

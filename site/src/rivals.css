@@ -7,10 +7,6 @@ small { color: var(--muted-foreground) }
 .bar { grid-column: 1 / -1; overflow: hidden; border-radius: 3px; background: var(--inset) }
 .bar span { display: block; height: 5px; background: currentColor }
 
-@media (max-width: 50em), (max-height: 600px) {
-  .rivals { margin-block: 8px }
-}
-
 @media (prefers-reduced-motion: no-preference) {
   .bar span { transition: width 0.9s }
 }

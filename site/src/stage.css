@@ -28,8 +28,3 @@
   font-weight: 600;
   pointer-events: none;
 }
-
-@media (max-width: 50em), (max-height: 600px) {
-  .ahead #shown-tide { padding: 4px 10px; font-size: 0.85rem; line-height: 1.1 }
-  .confirm { bottom: 3px; min-height: 36px }
-}
