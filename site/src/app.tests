@@ -1,6 +1,6 @@
 import test_tabs { wait }
 import ./onlooker { look_at, look_at_ring, look_at_stone }
-import ./player { aim_at, click_site, hand, open_pool, text_of }
+import ./player { aim_at, click_site, hand, open_page, open_pool, saved_record, text_of }
 import ./rules/eight_shapes
 import ./rules/hex { Hex }
 
@@ -16,6 +16,17 @@ test "the first screen has three crusts, a shrimp and three stones to lay" {
   expect look_at_stone(tab, Hex(1, 0)) == "c#ccc#c"
   expect look_at_stone(tab, Hex(0, 1)) == "mmm#mmm"
   expect look_at_stone(tab, west) == "~~~~~~~"
+}
+
+test "README.md's first move goes as it says" {
+  tab = open_page(none)
+  tab.press("left")
+  expect text_of(tab, "#shore, .outlook h2") == "The Cradle | Shrimp ahead with this stone"
+  tab.press("enter")
+  expect text_of(tab, ".scoreboard dd") == "1 | 1 | 1 of 24"
+  expect saved_record(tab).moves[0].site == west
+  tab.press("u")
+  expect text_of(tab, "#score, #tide") == "0 | 0 of 24"
 }
 
 test "each stone brings one tide, and each shrimp scores at it" {

@@ -22,6 +22,17 @@ test "a stone that's played is replaced, and the other two stay" {
   expect game.hand == [shapes[0], shapes[3], shapes[4]]
 }
 
+test "README.md's first move scores one point, whichever stone the day brings" {
+  var shapes = Set<Shape>()
+  for day in 20800..20900 {
+    var game = Game(:cradle, :nine_shapes, day)
+    shapes.add(game.hand[0])
+    expect game.play(move_to(-1, 0)) and game.score() == 1 and not game.is_over()
+  }
+
+  expect shapes.size == 9
+}
+
 test "any game ends by its last tide, and always has a move until then" (
   shore: Shore,
   deal: Deal,
